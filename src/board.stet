@@ -1,0 +1,54 @@
+// Draws a scene from above. Each cell is two columns wide, so that it's about square.
+import extra/tui { Frame, Style }
+import ./grid { Point }
+import ./room { Room }
+import ./scene { Scene }
+
+pub const cell_columns = 2
+
+// How a cell is drawn. The glyphs differ enough to play without color.
+pub data Look { glyph: Text, ink: u8, paper: u8 }
+
+pub const backdrop: u8 = 233
+
+const blank = Look { glyph: "  ", ink: backdrop, paper: backdrop }
+const wall = Look { glyph: "██", ink: 244, paper: 244 }
+const floor = Look { glyph: "  ", ink: 180, paper: 238 }
+const dark_display = Look { glyph: "░░", ink: 236, paper: 16 }
+const exit = Look { glyph: "[]", ink: 16, paper: 46 }
+const caretaker = Look { glyph: "@@", ink: 16, paper: 226 }
+const fallen_caretaker = Look { glyph: "><", ink: 231, paper: 160 }
+
+pub fn Look.style(self) -> Style {
+  Style { color: :numbered(@ink), background: :numbered(@paper), bold: true }
+}
+
+pub fn draw_room(scene: Scene) -> Frame {
+  var frame = Frame.new((scene.room.width * cell_columns, scene.room.height))
+  for place, _ in scene.room.tiles {
+    look = look_at(scene, place)
+    frame.put(place.x * cell_columns, place.y, look.glyph, look.style())
+  }
+
+  frame
+}
+
+fn look_at(scene: Scene, place: Point) -> Look {
+  if place == scene.caretaker {
+    return if scene.status() is :fallen { fallen_caretaker } else { caretaker }
+  }
+
+  match scene.room.tile_at(place) {
+    :wall => if is_buried(scene.room, place) { blank } else { wall }
+    :floor => floor
+    :display => dark_display
+    :exit => exit
+  }
+}
+
+// Only the faces of the walls are drawn, and not the masonry behind them.
+fn is_buried(room: Room, place: Point) -> Bool {
+  [-1, 0, 1].all(dy => [-1, 0, 1].all(dx => {
+    room.tile_at(Point { x: place.x + dx, y: place.y + dy }) is :wall
+  }))
+}

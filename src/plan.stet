@@ -1,0 +1,48 @@
+// Builds a room's opening scene from a drawing of it, which has a character for each cell:
+//
+//     #  wall       .  floor      ~  display      E  exit      @  the caretaker
+//
+// The drawings are part of the program, so a mistake in one is a bug, and panics.
+import ./grid { Point }
+import ./room { Room, Tile }
+import ./scene { Scene }
+
+pub data Plan { drawing: Text }
+
+pub fn Plan.opening_scene(self) -> Scene {
+  rows = @drawing.lines()
+  var marks = Map<Point, u8>(), tiles = Map<Point, Tile>()
+  for y, row in rows {
+    require_width(row, rows[0].size)
+    for x, mark in row.bytes {
+      marks[Point { x, y }] = mark
+      tiles[Point { x, y }] = tile_under(mark)
+    }
+  }
+
+  room = Room { tiles, width: rows[0].size, height: rows.size }
+  Scene.new(room, only_place_of(marks, '@'))
+}
+
+fn require_width(row: Str, width: Size) {
+  if row.size != width { panic("a plan's rows differ in length") }
+}
+
+fn tile_under(mark: u8) -> Tile {
+  match mark {
+    '#' => :wall
+    '.' | '@' => :floor
+    '~' => :display
+    'E' => :exit
+    else => panic("a plan has an unknown mark")
+  }
+}
+
+fn places_of(marks: Map<Point, u8>, wanted: u8) -> List<Point> {
+  marks.keys().filter(place => marks.get(place) == wanted)
+}
+
+fn only_place_of(marks: Map<Point, u8>, wanted: u8) -> Point {
+  [place] = places_of(marks, wanted) else panic("a plan needs exactly one {Char(wanted)}")
+  place
+}
