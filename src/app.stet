@@ -9,7 +9,7 @@ const first_room = Plan {
     #........~~~~...#
     #........~~~~...E
     #........~~~~...#
-    #........########
+    #.aaaa...########
     #........########
     #.....@..########
     #################

@@ -1,5 +1,6 @@
 // Draws a scene from above. Each cell is two columns wide, so that it's about square.
 import extra/tui { Frame, Style }
+import ./furniture { bench_at }
 import ./grid { Point }
 import ./room { Room }
 import ./scene { Scene }
@@ -16,6 +17,7 @@ const wall = Look { glyph: "██", ink: 244, paper: 244 }
 const floor = Look { glyph: "  ", ink: 180, paper: 238 }
 const dark_display = Look { glyph: "░░", ink: 236, paper: 16 }
 const exit = Look { glyph: "[]", ink: 16, paper: 46 }
+const bench = Look { glyph: "==", ink: 223, paper: 94 }
 const caretaker = Look { glyph: "@@", ink: 16, paper: 226 }
 const fallen_caretaker = Look { glyph: "><", ink: 231, paper: 160 }
 
@@ -37,6 +39,8 @@ fn look_at(scene: Scene, place: Point) -> Look {
   if place == scene.caretaker {
     return if scene.status() is :fallen { fallen_caretaker } else { caretaker }
   }
+
+  if bench_at(scene.benches, place) is not none { return bench }
 
   match scene.room.tile_at(place) {
     :wall => if is_buried(scene.room, place) { blank } else { wall }

@@ -12,3 +12,30 @@ pub table Direction | dx: Int | dy: Int | arrow: Str {
 pub fn Point.step(self, direction: Direction) -> Point {
   Point { x: @x + direction.dx, y: @y + direction.dy }
 }
+
+// A rectangle of cells, which includes all four of its edges.
+pub data Area { left: Int, top: Int, right: Int, bottom: Int }
+
+// The smallest area that has all of these places.
+pub fn Area.around(places: [Point]) -> Area? {
+  xs = places.map(place => place.x)
+  ys = places.map(place => place.y)
+  Area { left: try xs.min(), top: try ys.min(), right: try xs.max(), bottom: try ys.max() }
+}
+
+pub fn Area.has(self, place: Point) -> Bool {
+  @left <= place.x <= @right and @top <= place.y <= @bottom
+}
+
+pub fn Area.overlaps(self, other: Area) -> Bool {
+  claim every place: Point {
+    if @has(place) and other.has(place) { result }
+  }
+
+  @left <= other.right and other.left <= @right and @top <= other.bottom and other.top <= @bottom
+}
+
+pub fn Area.shifted(self, direction: Direction) -> Area {
+  (dx, dy) = (direction.dx, direction.dy)
+  Area { left: @left + dx, top: @top + dy, right: @right + dx, bottom: @bottom + dy }
+}

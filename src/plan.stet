@@ -1,9 +1,10 @@
 // Builds a room's opening scene from a drawing of it, which has a character for each cell:
 //
 //     #  wall       .  floor      ~  display      E  exit      @  the caretaker
+//     a, b or c  part of the bench with that letter, which is a rectangle
 //
 // The drawings are part of the program, so a mistake in one is a bug, and panics.
-import ./grid { Point }
+import ./grid { Area, Point }
 import ./room { Room, Tile }
 import ./scene { Scene }
 
@@ -21,7 +22,8 @@ pub fn Plan.opening_scene(self) -> Scene {
   }
 
   room = Room { tiles, width: rows[0].size, height: rows.size }
-  Scene.new(room, only_place_of(marks, '@'))
+  benches = "abc".bytes.filter_map(letter => Area.around(places_of(marks, letter)))
+  Scene.new(room, only_place_of(marks, '@'), benches)
 }
 
 fn require_width(row: Str, width: Size) {
@@ -31,7 +33,7 @@ fn require_width(row: Str, width: Size) {
 fn tile_under(mark: u8) -> Tile {
   match mark {
     '#' => :wall
-    '.' | '@' => :floor
+    '.' | '@' | 'a'..='c' => :floor
     '~' => :display
     'E' => :exit
     else => panic("a plan has an unknown mark")

@@ -1,4 +1,5 @@
 // One moment in a room, and the rules that lead from it to the next.
+import ./furniture { Bench, bench_at }
 import ./grid { Direction, Point }
 import ./room { Room }
 
@@ -9,14 +10,19 @@ pub type Status = standing | fallen | escaped
 pub type Scene {
   pub readonly room: Frozen<Room>,
   pub readonly caretaker: Point,
+  pub readonly benches: List<Bench>,
   pub readonly turn: Int = 0,
 }
+  // **Solid things stay solid.**
   claim @room.tile_at(@caretaker) is not :wall
+  claim every bench in @benches { not bench.has(@caretaker) }
+  claim every i in 0..@benches.size { furniture.fits(@room, @benches, i, @benches[i]) }
 
-pub fn Scene.new(take room: Room, caretaker: Point) -> Scene {
-  require room.tile_at(caretaker) is :floor
+pub fn Scene.new(take room: Room, caretaker: Point, take benches: List<Bench>) -> Scene {
+  require room.tile_at(caretaker) is :floor and bench_at(benches, caretaker) is none
+  require every i in 0..benches.size { furniture.fits(room, benches, i, benches[i]) }
 
-  Scene { room: Frozen.of(room), caretaker }
+  Scene { room: Frozen.of(room), caretaker, benches }
 }
 
 pub fn Scene.status(self) -> Status {
@@ -29,6 +35,14 @@ pub fn Scene.status(self) -> Status {
 
 // Returns the scene one turn later, or none if she can't do that, in which case no time passes.
 pub fn Scene.after(self, action: Action) -> Scene? {
+  // No bench is lost or broken. Each stays where it was, or slides whole the way that she walks.
+  claim if result is some(next) {
+    next.benches.size == @benches.size and every i in 0..@benches.size {
+      next.benches[i] == @benches[i]
+        or (action is :walk(direction) and has_slid(@benches[i], next.benches[i], direction))
+    }
+  }
+
   if @status() is not :standing { return none }
 
   var next = copy self
@@ -45,6 +59,25 @@ fn Scene.walk(edit self, direction: Direction) -> Bool {
   target = @caretaker.step(direction)
   if @room.tile_at(target) is :wall { return false }
 
+  if bench_at(@benches, target) is some(index) {
+    pushed = @benches[index].shifted(direction)
+    if not furniture.fits(@room, @benches, index, pushed) { return false }
+    @benches[index] = pushed
+  }
+
   @caretaker = target
   true
+}
+
+spec fn has_slid(from: Bench, to: Bench, direction: Direction) -> Bool {
+  to.left - from.left == direction.dx == to.right - from.right
+    and to.top - from.top == direction.dy == to.bottom - from.bottom
+}
+
+// The harm that `furniture.fits` is there to prevent, stated without it.
+pub proof fn benches_are_apart_and_on_the_floor(scene: Scene, place: Point, i: Size, j: Size) {
+  require i < scene.benches.size, j < scene.benches.size, scene.benches[i].has(place)
+
+  claim scene.room.tile_at(place) is :floor
+  claim i == j or not scene.benches[j].has(place)
 }

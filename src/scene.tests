@@ -19,3 +19,15 @@ test "she falls through a dark display, and can then do nothing" {
 }
 
 test "she escapes by the exit" { expect played(scene_of("@.E"), "dd").status() is :escaped }
+
+test "a bench slides whole, along its length or sideways" {
+  scene = played(scene_of("@aa.\n....\n...."), "d")
+  expect scene.benches == scene_of("@.aa").benches
+  expect played(scene_of(".@\naa\n.."), "s").benches == scene_of("@.\n..\naa").benches
+}
+
+test "a bench is stopped by a wall, the display, the exit or another bench" {
+  obstacle = each("#", "~", "E", "b")
+  expect scene_of("@aa{obstacle}.").after(:walk(:right)) is none
+  expect scene_of("@.\naa\n.{obstacle}\n..").after(:walk(:down)) is none
+}
