@@ -3,6 +3,7 @@ import ./plan { Plan }
 import ./scene { Action, Scene }
 
 const first_room = Plan {
+  shift: (-7, 0),
   drawing: """
     #################
     #........########

@@ -27,6 +27,8 @@ pub fn Area.has(self, place: Point) -> Bool {
   @left <= place.x <= @right and @top <= place.y <= @bottom
 }
 
+pub fn Area.middle(self) -> Point { Point { x: (@left + @right) / 2, y: (@top + @bottom) / 2 } }
+
 pub fn Area.overlaps(self, other: Area) -> Bool {
   claim every place: Point {
     if @has(place) and other.has(place) { result }

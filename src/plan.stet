@@ -4,11 +4,16 @@
 //     a, b or c  part of the bench with that letter, which is a rectangle
 //
 // The drawings are part of the program, so a mistake in one is a bug, and panics.
+import ./camera { Camera }
 import ./grid { Area, Point }
 import ./room { Room, Tile }
 import ./scene { Scene }
 
-pub data Plan { drawing: Text }
+pub data Plan {
+  drawing: Text,
+  // How far the view starts from the display, to the right and downward.
+  shift: (Int, Int),
+}
 
 pub fn Plan.opening_scene(self) -> Scene {
   rows = @drawing.lines()
@@ -23,7 +28,9 @@ pub fn Plan.opening_scene(self) -> Scene {
 
   room = Room { tiles, width: rows[0].size, height: rows.size }
   benches = "abc".bytes.filter_map(letter => Area.around(places_of(marks, letter)))
-  Scene.new(room, only_place_of(marks, '@'), benches)
+  middle = room.display_area().middle()
+  camera = Camera { middle, aim: Point { x: middle.x + @shift.0, y: middle.y + @shift.1 } }
+  Scene.new(room, only_place_of(marks, '@'), benches, camera)
 }
 
 fn require_width(row: Str, width: Size) {

@@ -1,4 +1,5 @@
 // One moment in a room, and the rules that lead from it to the next.
+import ./camera { Camera }
 import ./furniture { Bench, bench_at }
 import ./grid { Direction, Point }
 import ./room { Room }
@@ -7,34 +8,86 @@ pub type Action = walk(Direction) | wait
 
 pub type Status = standing | fallen | escaped
 
+// What the camera can see. Bare floor, walls and doors film as darkness.
+pub type Image = bench | caretaker
+
+// The lit cells of the display.
+pub type Picture = Map<Point, Image>
+
 pub type Scene {
   pub readonly room: Frozen<Room>,
   pub readonly caretaker: Point,
   pub readonly benches: List<Bench>,
+  pub readonly camera: Camera,
+  pub readonly picture: Picture = Map(),
   pub readonly turn: Int = 0,
 }
   // **Solid things stay solid.**
   claim @room.tile_at(@caretaker) is not :wall
   claim every bench in @benches { not bench.has(@caretaker) }
   claim every i in 0..@benches.size { furniture.fits(@room, @benches, i, @benches[i]) }
+  // Nothing but the display is ever lit.
+  claim every cell, _ in @picture { @room.tile_at(cell) is :display }
 
-pub fn Scene.new(take room: Room, caretaker: Point, take benches: List<Bench>) -> Scene {
+pub fn Scene.new(
+  take room: Room,
+  caretaker: Point,
+  take benches: List<Bench>,
+  camera: Camera,
+) -> Scene {
   require room.tile_at(caretaker) is :floor and bench_at(benches, caretaker) is none
   require every i in 0..benches.size { furniture.fits(room, benches, i, benches[i]) }
 
-  Scene { room: Frozen.of(room), caretaker, benches }
+  Scene { room: Frozen.of(room), caretaker, benches, camera }
 }
 
 pub fn Scene.status(self) -> Status {
+  // **I fall only through a dark display,** and a dark display never holds me.
+  claim (result is :fallen)
+    == (@room.tile_at(@caretaker) is :display and not @picture.has(@caretaker))
+
   match @room.tile_at(@caretaker) {
     :exit => :escaped
-    :display => :fallen
+    :display => if @picture.has(@caretaker) { :standing } else { :fallen }
     :floor | :wall => :standing
   }
 }
 
+// What's uppermost in a cell, as seen from the ceiling.
+pub fn Scene.seen_at(self, place: Point) -> Image? {
+  claim if place == @caretaker { result == :caretaker }
+  claim if @benches.any(bench => bench.has(place)) { result == :bench }
+  claim place == @caretaker
+    or @benches.any(bench => bench.has(place))
+    or result == @picture.get(place)
+
+  if place == @caretaker { return :caretaker }
+  if bench_at(@benches, place) is not none { return :bench }
+  @picture.get(place)
+}
+
+// What the camera is filming now, which the display shows next turn.
+pub fn Scene.next_picture(self) -> Picture {
+  // **The copy is exact.**
+  claim every cell: Point {
+    result.get(cell)
+      == if @room.tile_at(cell) is :display { @seen_at(@camera.source_of(cell)) } else { none }
+  }
+
+  var picture = Picture()
+  for cell, tile in @room.tiles {
+    if tile is :display and @seen_at(@camera.source_of(cell)) is some(image) {
+      picture[cell] = image
+    }
+  }
+
+  picture
+}
+
 // Returns the scene one turn later, or none if she can't do that, in which case no time passes.
 pub fn Scene.after(self, action: Action) -> Scene? {
+  claim if result is some(next) { next.picture == @next_picture() and next.turn == @turn + 1 }
+
   // No bench is lost or broken. Each stays where it was, or slides whole the way that she walks.
   claim if result is some(next) {
     next.benches.size == @benches.size and every i in 0..@benches.size {
@@ -51,6 +104,7 @@ pub fn Scene.after(self, action: Action) -> Scene? {
     :wait => {}
   }
 
+  next.picture = @next_picture()
   next.turn += 1
   next
 }

@@ -1,7 +1,33 @@
 import ./helpers { played }
 import ./plan { Plan }
 
-fn scene_of(drawing: Str) -> Scene { Plan { drawing }.opening_scene() }
+// A room for tests of walking and pushing. Its display is behind the east wall, and films nothing.
+fn scene_of(drawing: Str) -> Scene {
+  with_display = drawing.lines().map(row => "{row}#~").join("\n")
+  Plan { drawing: with_display, shift: (0, 99) }.opening_scene()
+}
+
+fn filmed(drawing: Str, shift: (Int, Int)) -> Scene { Plan { drawing, shift }.opening_scene() }
+
+// The display's rows, with = for a copy of a bench and @ for a copy of her.
+fn shown(scene: Scene) -> Text {
+  area = scene.room.display_area()
+  var rows = List<Text>()
+  for y in area.top..=area.bottom {
+    var row = ""
+    for x in area.left..=area.right {
+      row.add(match scene.picture.get(Point { x, y }) {
+        some(:bench) => "="
+        some(:caretaker) => "@"
+        none => "~"
+      })
+    }
+
+    rows.push(row)
+  }
+
+  rows.join("\n")
+}
 
 test "each step or wait takes a turn" {
   scene = played(scene_of("@..\n..."), "dsd w")
@@ -30,4 +56,38 @@ test "a bench is stopped by a wall, the display, the exit or another bench" {
   obstacle = each("#", "~", "E", "b")
   expect scene_of("@aa{obstacle}.").after(:walk(:right)) is none
   expect scene_of("@.\naa\n.{obstacle}\n..").after(:walk(:down)) is none
+}
+
+test "the display shows benches and her a turn later, but not floor, walls or the exit" {
+  start = filmed("E#.a@~~~~~", (-5, 0))
+  expect shown(start) == "~~~~~"
+  expect shown(played(start, " ")) == "~~~=@"
+}
+
+test "a copy outlasts its source by exactly one turn" {
+  start = filmed("@a.#~", (-3, 0))
+  expect shown(played(start, " d")) == "="
+  expect shown(played(start, " da")) == "@"
+  expect shown(played(start, " da ")) == "~"
+}
+
+test "a view that overlaps the display repeats a bench, one copy each turn" {
+  start = filmed("@#aa.~~~~~~~~", (-3, 0))
+  expect shown(played(start, " ")) == "==~~~~~~"
+  expect shown(played(start, "  ")) == "==~==~~~"
+  expect shown(played(start, "   ")) == "==~==~=="
+}
+
+test "she can step onto a cell just as it lights up" {
+  expect played(filmed("a#@~E", (-3, 0)), "dd").status() is :escaped
+}
+
+test "she falls if the cell under her goes dark" {
+  start = filmed("@~~E", (-1, 0))
+  expect played(start, "d").status() is :standing
+  expect played(start, "d ").status() is :fallen
+}
+
+test "a bench can't be pushed onto the display even where it's lit" {
+  expect played(filmed("@a~", (-1, 0)), " ").after(:walk(:right)) is none
 }

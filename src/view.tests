@@ -14,3 +14,8 @@ test "the arrows and the letters walk alike" {
 }
 
 test "a fall is shown" { expect screen_after("wwwddd").contains("><░░░░░░") }
+
+test "the view is marked, and so is the copy of what's in it" {
+  expect screen_after("").contains("██  · · · ·       ░░░░░░░░      []")
+  expect screen_after("waww ").contains("██  ========      ::::::::      []")
+}
