@@ -1,69 +1,86 @@
-// Draws a scene from above. Each cell is two columns wide, so that it's about square.
-import extra/tui { Frame, Style }
+// Draws a scene from above, as it is now and as its display will be next turn. Each cell is two
+// columns wide, so that it's about square.
+import extra/tui { Frame }
 import ./furniture { bench_at }
-import ./grid { Point }
+import ./grid { Area, Point }
+import ./looks { Look }
 import ./room { Room }
-import ./scene { Image, Scene }
+import ./scene { Picture, Scene }
 
-pub const cell_columns = 2
+const cell_columns = 2
 
-// How a cell is drawn. The glyphs differ enough to play without color.
-pub data Look { glyph: Text, ink: u8, paper: u8 }
-
-pub const backdrop: u8 = 233
-
-const blank = Look { glyph: "  ", ink: backdrop, paper: backdrop }
-const wall = Look { glyph: "██", ink: 244, paper: 244 }
-const floor = Look { glyph: "  ", ink: 180, paper: 238 }
-const filmed_floor = Look { glyph: "· ", ink: 117, paper: 24 }
-const filmed_display = Look { glyph: "·░", ink: 25, paper: 17 }
-const dark_display = Look { glyph: "░░", ink: 236, paper: 16 }
-const exit = Look { glyph: "[]", ink: 16, paper: 46 }
-const bench = Look { glyph: "==", ink: 223, paper: 94 }
-const caretaker = Look { glyph: "@@", ink: 16, paper: 226 }
-const fallen_caretaker = Look { glyph: "><", ink: 231, paper: 160 }
-
-// As in real video feedback, the color drifts each time that a picture is copied again.
-const generation_colors: [u8] = [51, 213, 118, 215, 147]
-
-pub fn Look.style(self) -> Style {
-  Style { color: :numbered(@ink), background: :numbered(@paper), bold: true }
+// The whole room. It also marks the view, and the cells that are about to light up or go dark.
+pub fn draw_now(scene: Scene) -> Frame {
+  view = Set.of(scene.room.display_cells().map(cell => scene.camera.source_of(cell)))
+  next = scene.next_picture()
+  whole = Area { left: 0, top: 0, right: scene.room.width - 1, bottom: scene.room.height - 1 }
+  draw_area(whole, place => look_now(scene, next, place, view.has(place)))
 }
 
-pub fn draw_room(scene: Scene) -> Frame {
-  var frame = Frame.new((scene.room.width * cell_columns, scene.room.height))
-  view = Set.of(scene.room.display_cells().map(cell => scene.camera.source_of(cell)))
-  for place, _ in scene.room.tiles {
-    look = look_at(scene, place, view.has(place))
-    frame.put(place.x * cell_columns, place.y, look.glyph, look.style())
+// The next picture, and the cells around the display. Its rows line up with those of `draw_now`.
+pub fn draw_next(scene: Scene) -> Frame {
+  display = scene.room.display_area()
+  next = scene.next_picture()
+  strip = Area {
+    left: display.left - 1,
+    top: 0,
+    right: display.right + 1,
+    bottom: display.bottom + 1,
+  }
+
+  draw_area(strip, place => {
+    if place.y < display.top - 1 { looks.blank } else { look_next(scene, next, place) }
+  })
+}
+
+fn draw_area(area: Area, look_at: fn(Point) -> Look) -> Frame {
+  var frame = Frame.new(((area.right - area.left + 1) * cell_columns, area.bottom - area.top + 1))
+  for y in area.top..=area.bottom {
+    for x in area.left..=area.right {
+      look = look_at(Point { x, y })
+      frame.put((x - area.left) * cell_columns, y - area.top, look.glyph, look.style())
+    }
   }
 
   frame
 }
 
-fn look_at(scene: Scene, place: Point, is_filmed: Bool) -> Look {
+fn look_now(scene: Scene, next: Picture, place: Point, is_filmed: Bool) -> Look {
   if place == scene.caretaker {
-    return if scene.status() is :fallen { fallen_caretaker } else { caretaker }
+    return if scene.status() is :fallen { looks.fallen } else { looks.caretaker }
   }
 
-  if bench_at(scene.benches, place) is not none { return bench }
-  if scene.picture.get(place) is some(image) { return copy_look(image, generation(scene, place)) }
-
-  match scene.room.tile_at(place) {
-    :wall => if is_buried(scene.room, place) { blank } else { wall }
-    :floor => if is_filmed { filmed_floor } else { floor }
-    :display => if is_filmed { filmed_display } else { dark_display }
-    :exit => exit
+  if scene.picture.get(place) is some(image) {
+    return if next.has(place) {
+      looks.copy_of(image, generation(scene, place))
+    } else {
+      looks.fading
+    }
   }
+
+  if next.has(place) { looks.arriving } else { bare_look(scene, place, is_filmed) }
 }
 
-pub fn copy_look(image: Image, generation: Size) -> Look {
-  glyph = match image {
-    :bench => "::"
-    :caretaker => "()"
+fn look_next(scene: Scene, next: Picture, place: Point) -> Look {
+  if place == scene.caretaker {
+    is_dropped = scene.room.tile_at(place) is :display and not next.has(place)
+    return if is_dropped { looks.fallen } else { looks.caretaker }
   }
 
-  Look { glyph, ink: 16, paper: generation_colors[generation % generation_colors.size] }
+  image = next.get(place) else return bare_look(scene, place, false)
+  looks.copy_of(image, generation(scene, place))
+}
+
+// A cell without her or a picture on it.
+fn bare_look(scene: Scene, place: Point, is_filmed: Bool) -> Look {
+  if bench_at(scene.benches, place) is not none { return looks.bench }
+
+  match scene.room.tile_at(place) {
+    :wall => if is_buried(scene.room, place) { looks.blank } else { looks.wall }
+    :floor => if is_filmed { looks.filmed_floor } else { looks.floor }
+    :display => if is_filmed { looks.filmed_display } else { looks.dark_display }
+    :exit => looks.exit
+  }
 }
 
 // How many other cells of the display a picture passes through on its way to this one. It's 0 where

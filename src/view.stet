@@ -1,8 +1,8 @@
 // What the screen shows, and what each key does.
 import extra/term_ui as ui
-import extra/tui { Frame, Key, Style }
+import extra/tui { Key }
 import ./app { App }
-import ./board
+import ./page
 import ./scene { Action }
 
 const action_keys: List<(Key, Action)> = [
@@ -19,14 +19,26 @@ const action_keys: List<(Key, Action)> = [
 
 // This runs again after every key, so the state changes only inside a handler.
 pub fn show(edit app: App) {
+  if ui.is_pressed(:char('q')) { ui.quit() }
+
+  ui.with_size((columns, rows) => {
+    // She doesn't move while the player can't see the preview.
+    if columns < page.columns or rows < page.rows {
+      return ui.text(
+        "Please enlarge the terminal to {page.columns} by {page.rows}, or press q to quit."
+      )
+    }
+
+    handle_keys(edit app)
+    ui.canvas((edit frame) => {
+      frame.put_frame(0, 0, page.blank(columns, rows))
+      frame.put_frame((columns - page.columns) / 2, (rows - page.rows) / 2, page.of_room(app.scene))
+    })
+  })
+}
+
+fn handle_keys(edit app: App) {
   for (key, action) in action_keys {
     if ui.is_pressed(key) { app.act(action) }
   }
-
-  if ui.is_pressed(:char('q')) { ui.quit() }
-
-  ui.canvas((edit frame) => {
-    frame.put(0, 0, "Turn {app.scene.turn}", Style {})
-    frame.put_frame(0, 1, board.draw_room(app.scene))
-  })
 }

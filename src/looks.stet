@@ -1,0 +1,54 @@
+// The game's glyphs and colors. Colors are numbers in the terminal's palette of 256.
+import extra/tui { Run, Style }
+import ./scene { Image }
+
+// How a cell is drawn. The glyphs differ enough to play without color.
+pub data Look { glyph: Text, ink: u8, paper: u8 }
+
+const backdrop: u8 = 233
+
+pub const blank = Look { glyph: "  ", ink: backdrop, paper: backdrop }
+pub const wall = Look { glyph: "██", ink: 244, paper: 244 }
+pub const floor = Look { glyph: "  ", ink: 180, paper: 238 }
+pub const filmed_floor = Look { glyph: "· ", ink: 117, paper: 24 }
+pub const dark_display = Look { glyph: "░░", ink: 236, paper: 16 }
+pub const filmed_display = Look { glyph: "·░", ink: 25, paper: 17 }
+pub const arriving = Look { glyph: "++", ink: 120, paper: 22 }
+pub const fading = Look { glyph: "--", ink: 224, paper: 131 }
+pub const exit = Look { glyph: "[]", ink: 16, paper: 46 }
+pub const bench = Look { glyph: "==", ink: 223, paper: 94 }
+pub const caretaker = Look { glyph: "@@", ink: 16, paper: 226 }
+pub const fallen = Look { glyph: "><", ink: 231, paper: 160 }
+
+// As in real video feedback, the color drifts each time that a picture is copied again.
+const generation_colors: [u8] = [51, 213, 157, 215, 147]
+
+pub fn copy_of(image: Image, generation: Size) -> Look {
+  glyph = match image {
+    :bench => "::"
+    :caretaker => "()"
+  }
+
+  Look { glyph, ink: 16, paper: generation_colors[generation % generation_colors.size] }
+}
+
+pub fn Look.style(self) -> Style {
+  Style { color: :numbered(@ink), background: :numbered(@paper) }
+}
+
+pub fn Look.run(self) -> Run { Run { text: @glyph, style: @style() } }
+
+// The kinds of writing around the board.
+pub table Tone | ink: u8 | is_bold: Bool {
+  plain        | 252     | false
+  quiet        | 245     | false
+  strong       | 231     | true
+  good         | 120     | true
+  bad          | 203     | true
+}
+
+pub fn Tone.style(self) -> Style {
+  Style { color: :numbered(@ink), background: :numbered(backdrop), bold: @is_bold }
+}
+
+pub fn Tone.run(self, text: Str) -> Run { Run { text, style: @style() } }

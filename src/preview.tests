@@ -1,0 +1,13 @@
+import ./helpers { played }
+import ./plan { Plan }
+
+test "each move has its own outcome" {
+  // Her copy appears one cell to her right.
+  scene = Plan { drawing: "#E#\n#@~\n#~#", shift: (-1, 0) }.opening_scene()
+  expect outcome_of(scene, :walk(:up)) is :escapes
+  expect outcome_of(scene, :walk(:right)) is :safe
+  expect outcome_of(scene, :walk(:down)) is :falls
+  expect outcome_of(scene, :walk(:left)) is :blocked
+  expect outcome_of(scene, :wait) is :safe
+  expect outcome_of(played(scene, "d"), :wait) is :falls
+}
