@@ -6,7 +6,7 @@ const first_room = Plan {
   shift: (-7, 0),
   drawing: """
     #################
-    #........########
+    #.......C########
     #........~~~~...#
     #........~~~~...E
     #........~~~~...#

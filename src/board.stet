@@ -46,9 +46,9 @@ fn draw_area(area: Area, look_at: fn(Point) -> Look) -> Frame {
 }
 
 fn look_now(scene: Scene, next: Picture, place: Point, is_filmed: Bool) -> Look {
-  if place == scene.caretaker {
-    return if scene.status() is :fallen { looks.fallen } else { looks.caretaker }
-  }
+  if place == scene.caretaker { return caretaker_look(scene) }
+
+  if place == scene.camera.trolley { return looks.trolley(scene.camera.facing) }
 
   if scene.picture.get(place) is some(image) {
     return if next.has(place) {
@@ -58,7 +58,20 @@ fn look_now(scene: Scene, next: Picture, place: Point, is_filmed: Bool) -> Look 
     }
   }
 
-  if next.has(place) { looks.arriving } else { bare_look(scene, place, is_filmed) }
+  if next.has(place) { return looks.arriving }
+
+  bare = bare_look(scene, place, is_filmed)
+  if bare == looks.bench or not scene.room.rail.has(place) { return bare }
+  bare.under_rail(direction => scene.room.rail.has(place.step(direction)))
+}
+
+fn caretaker_look(scene: Scene) -> Look {
+  if scene.status() is :fallen { return looks.fallen }
+  if scene.is_at_trolley() {
+    looks.at_trolley(scene.camera.facing, scene.is_holding)
+  } else {
+    looks.caretaker
+  }
 }
 
 fn look_next(scene: Scene, next: Picture, place: Point) -> Look {

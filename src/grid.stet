@@ -9,6 +9,19 @@ pub table Direction | dx: Int | dy: Int | arrow: Str {
   left              | -1      | 0       | "←"
 }
 
+pub type Spin = clockwise | counterclockwise
+
+pub table Direction.turned(self, spin: Spin) -> Direction {
+  :up    | :clockwise        => :right
+  :right | :clockwise        => :down
+  :down  | :clockwise        => :left
+  :left  | :clockwise        => :up
+  :up    | :counterclockwise => :left
+  :right | :counterclockwise => :up
+  :down  | :counterclockwise => :right
+  :left  | :counterclockwise => :down
+}
+
 pub fn Point.step(self, direction: Direction) -> Point {
   Point { x: @x + direction.dx, y: @y + direction.dy }
 }

@@ -1,5 +1,13 @@
-// Plays scenes from a string of the keys that a player would press.
+// Builds small scenes, and plays them from a string of the keys that a player would press.
+import ./plan { Plan }
 import ./scene { Action, Scene }
+
+// A room whose view can't be moved. Its trolley is out of the way, behind the east wall.
+pub fn filmed(drawing: Str, shift: (Int, Int)) -> Scene {
+  var rows = drawing.lines().map(row => "{row}##")
+  rows[0] = "{drawing.lines()[0]}#C"
+  Plan { drawing: rows.join("\n"), shift }.opening_scene()
+}
 
 pub fn action_of(key: Char) -> Action {
   match key {
@@ -8,6 +16,9 @@ pub fn action_of(key: Char) -> Action {
     's' => :walk(:down)
     'd' => :walk(:right)
     ' ' => :wait
+    'g' => :grip
+    't' => :turn(:clockwise)
+    'T' => :turn(:counterclockwise)
     else => panic("no action has the key {key}")
   }
 }

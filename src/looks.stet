@@ -1,5 +1,6 @@
 // The game's glyphs and colors. Colors are numbers in the terminal's palette of 256.
 import extra/tui { Run, Style }
+import ./grid { Direction }
 import ./scene { Image }
 
 // How a cell is drawn. The glyphs differ enough to play without color.
@@ -19,6 +20,37 @@ pub const exit = Look { glyph: "[]", ink: 16, paper: 46 }
 pub const bench = Look { glyph: "==", ink: 223, paper: 94 }
 pub const caretaker = Look { glyph: "@@", ink: 16, paper: 226 }
 pub const fallen = Look { glyph: "><", ink: 231, paper: 160 }
+
+pub fn trolley(facing: Direction) -> Look {
+  Look { glyph: "C{facing.arrow}", ink: 231, paper: 127 }
+}
+
+// She's under the trolley, and takes on its color while she holds it.
+pub fn at_trolley(facing: Direction, is_holding: Bool) -> Look {
+  Look { ..if is_holding { trolley(facing) } else { caretaker }, glyph: "@{facing.arrow}" }
+}
+
+// The left half of a cell of rail, from the sides that the rail leaves it by.
+table rail_joint(up: Bool, down: Bool, left: Bool, right: Bool) -> Str {
+  true  | true  | true  | true  => "┼"
+  true  | true  | true  | false => "┤"
+  true  | true  | false | true  => "├"
+  true  | false | true  | true  => "┴"
+  false | true  | true  | true  => "┬"
+  true  | false | true  | false => "╯"
+  true  | false | false | true  => "╰"
+  false | true  | true  | false => "╮"
+  false | true  | false | true  => "╭"
+  _     | _     | false | false => "│"
+  false | false | _     | _     => "─"
+}
+
+// The rail is drawn over the floor or the dark display, and leaves enough to tell which.
+pub fn Look.under_rail(self, leads: fn(Direction) -> Bool) -> Look {
+  joint = rail_joint(leads(:up), leads(:down), leads(:left), leads(:right))
+  rest = if @glyph.ends_with("░") { "░" } else if leads(:right) { "─" } else { " " }
+  Look { glyph: "{joint}{rest}", ink: 213, paper: @paper }
+}
 
 // As in real video feedback, the color drifts each time that a picture is copied again.
 const generation_colors: [u8] = [51, 213, 157, 215, 147]

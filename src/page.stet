@@ -17,6 +17,7 @@ const board_gap = 2
 
 const legend: List<(Look, Text)> = [
   (looks.bench, "bench"),
+  (looks.trolley(:up), "trolley"),
   (looks.filmed_floor, "view"),
   (looks.copy_of(:bench, 0), "copy"),
   (looks.arriving, "coming"),
@@ -58,14 +59,15 @@ table wording(outcome: Outcome) -> (Str, Tone) {
   :escapes => ("EXIT", :strong)
 }
 
-// What each step, or a wait, would do to her.
+// What each step, or staying put, would do to her.
 fn outcomes(scene: Scene) -> List<Run> {
   var runs = List<Run>()
   for direction in [Direction.left, :up, :down, :right] {
     runs.append(labeled(direction.arrow, preview.outcome_of(scene, :walk(direction))))
   }
 
-  runs + labeled("wait", preview.outcome_of(scene, :wait))
+  // Working the camera leaves her where she is, so it has the same outcome as a wait.
+  runs + labeled("stay", preview.outcome_of(scene, :wait))
 }
 
 // It's padded so that the row holds still as the outcomes change.

@@ -2,6 +2,7 @@
 //
 //     #  wall       .  floor      ~  display      E  exit      @  the caretaker
 //     a, b or c  part of the bench with that letter, which is a rectangle
+//     C  the trolley      +  its rail, over floor      =  its rail, over the display
 //
 // The drawings are part of the program, so a mistake in one is a bug, and panics.
 import ./camera { Camera }
@@ -13,6 +14,7 @@ pub data Plan {
   drawing: Text,
   // How far the view starts from the display, to the right and downward.
   shift: (Int, Int),
+  has_swivel: Bool = false,
 }
 
 pub fn Plan.opening_scene(self) -> Scene {
@@ -26,10 +28,12 @@ pub fn Plan.opening_scene(self) -> Scene {
     }
   }
 
-  room = Room { tiles, width: rows[0].size, height: rows.size }
+  rail = Set.of("C+=".bytes.flat_map(mark => places_of(marks, mark)))
+  room = Room { tiles, width: rows[0].size, height: rows.size, rail, has_swivel: @has_swivel }
   benches = "abc".bytes.filter_map(letter => Area.around(places_of(marks, letter)))
   middle = room.display_area().middle()
-  camera = Camera { middle, aim: Point { x: middle.x + @shift.0, y: middle.y + @shift.1 } }
+  aim = Point { x: middle.x + @shift.0, y: middle.y + @shift.1 }
+  camera = Camera { middle, aim, trolley: only_place_of(marks, 'C') }
   Scene.new(room, only_place_of(marks, '@'), benches, camera)
 }
 
@@ -40,8 +44,8 @@ fn require_width(row: Str, width: Size) {
 fn tile_under(mark: u8) -> Tile {
   match mark {
     '#' => :wall
-    '.' | '@' | 'a'..='c' => :floor
-    '~' => :display
+    '.' | '@' | 'a'..='c' | 'C' | '+' => :floor
+    '~' | '=' => :display
     'E' => :exit
     else => panic("a plan has an unknown mark")
   }

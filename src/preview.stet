@@ -23,3 +23,11 @@ pub fn outcome_of(scene: Scene, action: Action) -> Outcome {
     :escaped => :escapes
   }
 }
+
+// The screen shows one outcome for all the ways of staying put.
+pub proof fn working_the_camera_is_like_waiting(scene: Scene, action: Action) {
+  require action is not :walk(_)
+
+  claim outcome_of(scene, action) is :blocked
+    or outcome_of(scene, action) == outcome_of(scene, :wait)
+}

@@ -1,9 +1,8 @@
-import ./helpers { played }
-import ./plan { Plan }
+import ./helpers { filmed, played }
 
 test "each move has its own outcome" {
   // Her copy appears one cell to her right.
-  scene = Plan { drawing: "#E#\n#@~\n#~#", shift: (-1, 0) }.opening_scene()
+  scene = filmed("#E#\n#@~\n#~#", (-1, 0))
   expect outcome_of(scene, :walk(:up)) is :escapes
   expect outcome_of(scene, :walk(:right)) is :safe
   expect outcome_of(scene, :walk(:down)) is :falls

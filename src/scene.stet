@@ -1,10 +1,11 @@
 // One moment in a room, and the rules that lead from it to the next.
 import ./camera { Camera }
 import ./furniture { Bench, bench_at }
-import ./grid { Direction, Point }
+import ./grid { Direction, Point, Spin }
 import ./room { Room }
 
-pub type Action = walk(Direction) | wait
+// `grip` takes hold of the trolley's pole, or lets go of it.
+pub type Action = walk(Direction) | wait | grip | turn(Spin)
 
 pub type Status = standing | fallen | escaped
 
@@ -19,6 +20,7 @@ pub type Scene {
   pub readonly caretaker: Point,
   pub readonly benches: List<Bench>,
   pub readonly camera: Camera,
+  pub readonly is_holding: Bool = false,
   pub readonly picture: Picture = Map(),
   pub readonly turn: Int = 0,
 }
@@ -26,6 +28,8 @@ pub type Scene {
   claim @room.tile_at(@caretaker) is not :wall
   claim every bench in @benches { not bench.has(@caretaker) }
   claim every i in 0..@benches.size { furniture.fits(@room, @benches, i, @benches[i]) }
+  claim @room.rail.has(@camera.trolley)
+  claim not @is_holding or @caretaker == @camera.trolley
   // Nothing but the display is ever lit.
   claim every cell, _ in @picture { @room.tile_at(cell) is :display }
 
@@ -37,6 +41,7 @@ pub fn Scene.new(
 ) -> Scene {
   require room.tile_at(caretaker) is :floor and bench_at(benches, caretaker) is none
   require every i in 0..benches.size { furniture.fits(room, benches, i, benches[i]) }
+  require room.rail.has(camera.trolley)
 
   Scene { room: Frozen.of(room), caretaker, benches, camera }
 }
@@ -84,6 +89,13 @@ pub fn Scene.next_picture(self) -> Picture {
   picture
 }
 
+pub fn Scene.is_at_trolley(self) -> Bool { @caretaker == @camera.trolley }
+
+// A trolley with no rail to run on is bolted in place.
+pub fn Scene.can_grip(self) -> Bool { @is_at_trolley() and @room.rail.size > 1 }
+
+pub fn Scene.can_turn(self) -> Bool { @is_at_trolley() and @room.has_swivel }
+
 // Returns the scene one turn later, or none if she can't do that, in which case no time passes.
 pub fn Scene.after(self, action: Action) -> Scene? {
   claim if result is some(next) { next.picture == @next_picture() and next.turn == @turn + 1 }
@@ -102,6 +114,8 @@ pub fn Scene.after(self, action: Action) -> Scene? {
   match action {
     :walk(direction) => if not next.walk(direction) { return none }
     :wait => {}
+    :grip => if @can_grip() { next.is_holding = not @is_holding } else { return none }
+    :turn(spin) => if @can_turn() { next.camera = @camera.turned(spin) } else { return none }
   }
 
   next.picture = @next_picture()
@@ -119,6 +133,9 @@ fn Scene.walk(edit self, direction: Direction) -> Bool {
     @benches[index] = pushed
   }
 
+  // She lets go of the trolley when she walks off its rail.
+  @is_holding = @is_holding and @room.rail.has(target)
+  if @is_holding { @camera = @camera.dragged(direction) }
   @caretaker = target
   true
 }

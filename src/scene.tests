@@ -1,13 +1,11 @@
-import ./helpers { played }
+import ./helpers { filmed, played }
 import ./plan { Plan }
 
 // A room for tests of walking and pushing. Its display is behind the east wall, and films nothing.
 fn scene_of(drawing: Str) -> Scene {
   with_display = drawing.lines().map(row => "{row}#~").join("\n")
-  Plan { drawing: with_display, shift: (0, 99) }.opening_scene()
+  filmed(with_display, (0, 99))
 }
-
-fn filmed(drawing: Str, shift: (Int, Int)) -> Scene { Plan { drawing, shift }.opening_scene() }
 
 // The display's rows, with = for a copy of a bench and @ for a copy of her.
 fn shown(scene: Scene) -> Text {
@@ -90,4 +88,49 @@ test "she falls if the cell under her goes dark" {
 
 test "a bench can't be pushed onto the display even where it's lit" {
   expect played(filmed("@a~", (-1, 0)), " ").after(:walk(:right)) is none
+}
+
+const studio = Plan {
+  shift: (-4, 0),
+  has_swivel: true,
+  drawing: """
+    aa..~~~
+    ....~~~
+    ....~~~
+    @C+.###
+    """,
+}
+
+test "the trolley follows her only while she holds it" {
+  start = studio.opening_scene()
+  expect played(start, "dd").camera == start.camera
+  expect played(start, "dggd").camera == start.camera
+  expect played(start, "dgd").camera.trolley == Point { x: 2, y: 3 }
+}
+
+test "a dragged view reaches the display a turn later" {
+  expect shown(played(studio.opening_scene(), "dgd")) == "==~\n~~~\n~~~"
+  expect shown(played(studio.opening_scene(), "dgd ")) == "=~~\n~~~\n~~~"
+}
+
+test "she lets go when she walks off the rail" {
+  scene = played(studio.opening_scene(), "dgdwsa")
+  expect not scene.is_holding and scene.camera.trolley == Point { x: 2, y: 3 }
+}
+
+test "turning the view one way turns the picture the other" {
+  start = studio.opening_scene()
+  expect shown(played(start, "dt ")) == "~~~\n=~~\n=~~"
+  expect shown(played(start, "dtt ")) == "~~~\n~~~\n~=="
+  expect shown(played(start, "dT ")) == "~~=\n~~=\n~~~"
+  expect played(start, each("dtttt", "dTTTT", "dtT")).camera == start.camera
+}
+
+test "she has to be under the trolley to work it" {
+  expect studio.opening_scene().after(each(Action.grip, Action.turn(:clockwise))) is none
+}
+
+test "a camera with no rail or swivel can't be worked" {
+  scene = played(Plan { drawing: "@C~", shift: (0, 0) }.opening_scene(), "d")
+  expect scene.after(each(Action.grip, Action.turn(:clockwise))) is none
 }

@@ -15,6 +15,9 @@ const action_keys: List<(Key, Action)> = [
   (:char('s'), :walk(:down)),
   (:char('d'), :walk(:right)),
   (:char(' '), :wait),
+  (:char('g'), :grip),
+  (:char('t'), :turn(:clockwise)),
+  (:char('T'), :turn(:counterclockwise)),
 ]
 
 // This runs again after every key, so the state changes only inside a handler.

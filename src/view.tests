@@ -38,12 +38,12 @@ test "the next picture shows whether it will hold her where she stands" {
   expect screen_after("wawwdwddd").contains("@@::::::      []    @@::::::")
 
   // Here she's on a copy of herself, which is about to go.
-  scene = helpers.played(Plan { drawing: "@~~E", shift: (-1, 0) }.opening_scene(), "d")
-  expect page.of_room(scene).text().contains("@@++[]    ><()[]")
+  scene = helpers.played(helpers.filmed("@~~E", (-1, 0)), "d")
+  expect page.of_room(scene).text().contains("@@++[]██C↑    ><()[]")
 }
 
 test "each move is marked with what it would do" {
-  expect screen_after("wwwdd").contains("← safe     ↑ safe     ↓ safe     → FALL     wait safe")
+  expect screen_after("wwwdd").contains("← safe     ↑ safe     ↓ safe     → FALL     stay safe")
   expect screen_after("").contains("↓ blocked")
   expect screen_after("wawwdwddddddddd").contains("→ EXIT")
 }
@@ -59,4 +59,11 @@ test "a terminal that's too small says so, and takes no moves until it's larger"
 test "a screen of any size can be drawn" (columns: u8, rows: u8) {
   var app = App.new(), session = ui.Session.new((Int(columns), Int(rows)))
   _ = render(edit session, edit app)
+}
+
+test "the rail is drawn, and the trolley shows which way the camera faces" {
+  plan = Plan { drawing: "@C++~\n...=~", shift: (0, 9), has_swivel: true }
+  expect page.of_room(plan.opening_scene()).text().contains("@@C↑──╮ ░░")
+  expect page.of_room(plan.opening_scene()).text().contains("      │░░░")
+  expect page.of_room(helpers.played(plan.opening_scene(), "dgdt")).text().contains("──@→╮ ░░")
 }
