@@ -1,6 +1,6 @@
 // The state of the interface, and what the player can do to it.
+import ./attempt { Attempt }
 import ./plan { Plan }
-import ./scene { Action, Scene }
 
 const first_room = Plan {
   shift: (-7, 0),
@@ -17,10 +17,6 @@ const first_room = Plan {
     """,
 }
 
-pub type App { pub readonly scene: Scene }
+pub data App { attempt: Attempt }
 
-pub fn App.new() -> App { App { scene: first_room.opening_scene() } }
-
-pub fn App.act(edit self, action: Action) {
-  if @scene.after(action) is some(next) { @scene = next }
-}
+pub fn App.new() -> App { App { attempt: Attempt.new(first_room.opening_scene()) } }

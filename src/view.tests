@@ -67,3 +67,8 @@ test "the rail is drawn, and the trolley shows which way the camera faces" {
   expect page.of_room(plan.opening_scene()).text().contains("      │░░░")
   expect page.of_room(helpers.played(plan.opening_scene(), "dgdt")).text().contains("──@→╮ ░░")
 }
+
+test "u and Backspace undo, and r restarts" {
+  expect screen_after(each("wwwdddu", "wwwddd\x7f")) == screen_after("wwwdd")
+  expect screen_after("wwwdddr") == screen_after("")
+}

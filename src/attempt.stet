@@ -1,0 +1,50 @@
+// The player's progress in one room, with every earlier scene kept for undo.
+import ./scene { Action, Scene }
+
+pub type Attempt {
+  pub readonly opening: Frozen<Scene>,
+  pub readonly now: Frozen<Scene>,
+  past: List<Frozen<Scene>> = [],
+  // The fewest turns that she has escaped in, which undo doesn't take away.
+  pub readonly best: Int? = none,
+}
+
+pub fn Attempt.new(take opening: Scene) -> Attempt {
+  first = Frozen.of(opening)
+  Attempt { opening: first, now: first }
+}
+
+pub fn Attempt.act(edit self, action: Action) {
+  // The game follows the rules that the preview does, and a move that's refused changes nothing.
+  claim if (old @now).after(action) is some(next) {
+    identical(@now, next) and identical(@past, old @past + [old @now])
+  } else {
+    identical(self, old self)
+  }
+
+  next = @now.after(action) else return
+  if next.status() is :escaped { @best = min(next.turn, @best else next.turn) }
+  @past.push(replace(edit @now, Frozen.of(next)))
+}
+
+// A restart can be undone like a move.
+pub fn Attempt.restart(edit self) {
+  claim if old @now.turn == 0 {
+    identical(self, old self)
+  } else {
+    identical(@now, @opening) and identical(@past, old @past + [old @now])
+  }
+
+  if @now.turn != 0 { @past.push(replace(edit @now, @opening)) }
+}
+
+pub fn Attempt.undo(edit self) {
+  // **No mistake is final.**
+  claim if (old @past).is_empty() {
+    identical(self, old self)
+  } else {
+    identical(@past + [@now], old @past)
+  }
+
+  if @past.pop() is some(earlier) { @now = earlier }
+}
