@@ -2,6 +2,19 @@
 import ./plan { Plan }
 import ./scene { Action, Scene }
 
+// A way out of each room of the gallery.
+pub const escapes: List<Text> = [
+  "wawwdwdddddddddd",
+  "aaaaagwddwwdgddddddddddddd",
+  "aaawdsddwdddtwdddddddddd",
+  "wawdddwdssdddsddddddddddddd",
+  "ssssgsddgwwwwwdwdsddsssdsdsdsdsdsdss",
+  "wwgwwdddsssdddddddddddd",
+  "ssgsddtwwwwdddsdsddddsdsssssaaawww",
+  "wwwwwgss ssdddddddddddddd",
+  "wwwaaaaaaasddddwwdddddgdttddsssddwwwwdddssddd",
+]
+
 // A room whose view can't be moved. Its trolley is out of the way, behind the east wall.
 pub fn filmed(drawing: Str, shift: (Int, Int)) -> Scene {
   var rows = drawing.lines().map(row => "{row}##")

@@ -1,6 +1,8 @@
 // Lays out what's on the screen. A page has a fixed size, and is centered in a larger terminal.
-import extra/tui { Frame, Run }
+import extra/tui { Frame, Run, Style }
+import ./app { App }
 import ./board
+import ./gallery { exhibits }
 import ./grid { Direction }
 import ./looks { Look, Tone }
 import ./preview { Outcome }
@@ -12,7 +14,10 @@ pub const rows = 24
 // The two boards and their captions have the rows between the title and the outcomes.
 const title_row = 0
 const outcomes_row = 17
-const legend_row = 21
+const trolley_row = 18
+const message_row = 19
+const legend_row = 22
+const keys_row = 23
 const board_gap = 2
 
 const legend: List<(Look, Text)> = [
@@ -26,19 +31,84 @@ const legend: List<(Look, Text)> = [
   (looks.exit, "exit"),
 ]
 
+const room_keys: List<(Text, Text)> = [
+  ("←↑↓→", "walk"),
+  ("space", "wait"),
+  ("u", "undo"),
+  ("r", "restart"),
+  ("n/p", "room"),
+  ("h", "hint"),
+  ("q", "quit"),
+]
+
 pub fn blank(width: Size, height: Size) -> Frame {
   var frame = Frame.new((width, height))
   for row in 0..height { frame.put(0, row, " ".repeat(width), Tone.plain.style()) }
   frame
 }
 
-pub fn of_room(scene: Scene) -> Frame {
+pub fn of_room(app: App) -> Frame {
+  scene = app.attempt().now
   var page = blank(columns, rows)
-  put_centered(edit page, title_row, [Tone.strong.run("Turn {scene.turn}")])
+  put_centered(edit page, title_row, title(app))
   put_boards(edit page, scene)
-  if scene.status() is :standing { put_centered(edit page, outcomes_row, outcomes(scene)) }
+  if scene.status() is :standing {
+    put_centered(edit page, outcomes_row, outcomes(scene))
+    put_centered(edit page, trolley_row, key_runs(trolley_keys(scene)))
+  }
+
+  (text, tone) = message(app)
+  for at, line in text.lines() { put_centered(edit page, message_row + at, [tone.run(line)]) }
   put_centered(edit page, legend_row, legend_runs())
+  put_centered(edit page, keys_row, key_runs(room_keys))
   page
+}
+
+// The room's name, a mark for each room of the gallery, and the count of turns.
+fn title(app: App) -> List<Run> {
+  var runs: List<Run> = [Tone.strong.run("{app.room + 1}. {app.exhibit().title}".pad_end(28))]
+  for room, attempt in app.attempts {
+    mark = if attempt.best is some(best) { medal(best, exhibits[room].par) } else { "·" }
+    tone: Tone = if attempt.best is none { :quiet } else { :good }
+    runs.push(Run { text: mark, style: Style { ..tone.style(), reverse: room == app.room } })
+    runs.push(Tone.plain.run(" "))
+  }
+
+  runs + [Tone.plain.run("Turn {app.attempt().now.turn}, par {app.exhibit().par}".pad_start(28))]
+}
+
+fn medal(turns: Int, par: Int) -> Str {
+  if turns <= par { "★" } else { "✓" }
+}
+
+fn message(app: App) -> (Text, Tone) {
+  scene = app.attempt().now
+  match scene.status() {
+    :fallen =>
+      ("The display is dark here, and you drop through it.\nPress u to take that back.", :bad)
+    :escaped => ("You're out, in {scene.turn} turns.\nPress Enter to go on.", :good)
+    :standing if app.shows_hint => (app.exhibit().hint, :strong)
+    :standing => (app.exhibit().placard, :plain)
+  }
+}
+
+// The keys that work the camera from where she stands.
+fn trolley_keys(scene: Scene) -> List<(Text, Text)> {
+  var keys = List<(Text, Text)>()
+  if scene.can_grip() {
+    keys.push(("g", if scene.is_holding { "let go" } else { "take hold" }))
+  }
+
+  if scene.can_turn() { keys.append([("t", "turn the view"), ("T", "turn it back")]) }
+  if scene.is_at_trolley() and keys.is_empty() {
+    keys.push(("", "This camera is bolted in place."))
+  }
+
+  keys
+}
+
+fn key_runs(keys: [(Text, Text)]) -> List<Run> {
+  keys.flat_map(((key, use)) => [Tone.strong.run(" {key}"), Tone.quiet.run(" {use} ")])
 }
 
 fn put_boards(edit page: Frame, scene: Scene) {

@@ -35,20 +35,20 @@ pub fn show(edit app: App) {
     handle_keys(edit app)
     ui.canvas((edit frame) => {
       frame.put_frame(0, 0, page.blank(columns, rows))
-      frame.put_frame(
-        (columns - page.columns) / 2,
-        (rows - page.rows) / 2,
-        page.of_room(app.attempt.now),
-      )
+      frame.put_frame((columns - page.columns) / 2, (rows - page.rows) / 2, page.of_room(app))
     })
   })
 }
 
 fn handle_keys(edit app: App) {
   for (key, action) in action_keys {
-    if ui.is_pressed(key) { app.attempt.act(action) }
+    if ui.is_pressed(key) { app.act(action) }
   }
 
-  if ui.is_pressed(:char('u')) or ui.is_pressed(:backspace) { app.attempt.undo() }
-  if ui.is_pressed(:char('r')) { app.attempt.restart() }
+  if ui.is_pressed(:char('u')) or ui.is_pressed(:backspace) { app.undo() }
+  if ui.is_pressed(:char('r')) { app.restart() }
+  if ui.is_pressed(:char('h')) { app.toggle_hint() }
+  if ui.is_pressed(:char('n')) { app.change_room(1) }
+  if ui.is_pressed(:char('p')) { app.change_room(-1) }
+  if ui.is_pressed(:enter) { app.go_on() }
 }

@@ -1,5 +1,7 @@
 // A Session runs the view with no terminal.
-import ./helpers
+import ./board
+import ./gallery { exhibits }
+import ./helpers { escapes }
 import ./plan { Plan }
 
 // Returns the text on the screen after these keys are typed.
@@ -39,7 +41,7 @@ test "the next picture shows whether it will hold her where she stands" {
 
   // Here she's on a copy of herself, which is about to go.
   scene = helpers.played(helpers.filmed("@~~E", (-1, 0)), "d")
-  expect page.of_room(scene).text().contains("@@++[]██C↑    ><()[]")
+  expect board.draw_next(scene).text().contains("><()[]")
 }
 
 test "each move is marked with what it would do" {
@@ -63,12 +65,50 @@ test "a screen of any size can be drawn" (columns: u8, rows: u8) {
 
 test "the rail is drawn, and the trolley shows which way the camera faces" {
   plan = Plan { drawing: "@C++~\n...=~", shift: (0, 9), has_swivel: true }
-  expect page.of_room(plan.opening_scene()).text().contains("@@C↑──╮ ░░")
-  expect page.of_room(plan.opening_scene()).text().contains("      │░░░")
-  expect page.of_room(helpers.played(plan.opening_scene(), "dgdt")).text().contains("──@→╮ ░░")
+  expect board.draw_now(plan.opening_scene()).text().contains("@@C↑──╮ ░░")
+  expect board.draw_now(plan.opening_scene()).text().contains("      │░░░")
+  expect board.draw_now(helpers.played(plan.opening_scene(), "dgdt")).text().contains("──@→╮ ░░")
 }
 
 test "u and Backspace undo, and r restarts" {
   expect screen_after(each("wwwdddu", "wwwddd\x7f")) == screen_after("wwwdd")
   expect screen_after("wwwdddr") == screen_after("")
+}
+
+test "every room fits on the page, with its placard and its hint" {
+  room = each(0..exhibits.size)
+  exhibit = exhibits[room]
+  scene = exhibit.plan.opening_scene()
+  screen = screen_after("n".repeat(room))
+  expect screen.contains("{room + 1}. {exhibit.title}")
+  for drawn in [board.draw_now(scene), board.draw_next(scene)] {
+    expect drawn.text().lines().all(line => screen.contains(line.trim()))
+  }
+
+  expect exhibit.placard.lines().size <= 2 and exhibit.hint.lines().size <= 2
+  expect exhibit.placard.lines().all(line => screen.contains(line))
+  expect exhibit.hint.lines().all(line => screen_after("n".repeat(room) + "h").contains(line))
+}
+
+test "a room is as she left it when she comes back" {
+  expect screen_after("wawwhnaap") == screen_after("waww")
+  expect screen_after("p").contains("{exhibits.size}. ")
+}
+
+test "Enter goes on only after an escape, and skips the rooms that are done" {
+  expect screen_after("w\r") == screen_after("w")
+  expect screen_after(escapes[0]).contains("You're out, in 16 turns.")
+  expect screen_after("n{escapes[1]}p{escapes[0]}\r").contains("3. Dutch Angle")
+}
+
+test "an escape earns a tick, or a star if it's in par" {
+  expect screen_after(" {escapes[0]}\r{escapes[1]}").contains("✓ ★ · ·")
+}
+
+test "the camera's keys are offered when she's under the trolley" {
+  expect not screen_after("n").contains("g take hold")
+  expect screen_after("naaaaa").contains("g take hold")
+  expect screen_after("naaaaag").contains("g let go")
+  expect screen_after("nndddw").contains("t turn the view")
+  expect screen_after("wwwwwwdd").contains("bolted in place")
 }
