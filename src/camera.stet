@@ -1,6 +1,12 @@
 // Which cell of the room each cell of the display copies.
 import ./grid { Direction, Point, Spin }
 
+// The reach is how far apart the sources of two neighboring cells are.
+pub table Lens | reach: Int {
+  normal       | 1
+  wide         | 2
+}
+
 pub data Camera {
   // The display's middle cell, and the cell in the middle of the view, which it copies.
   middle: Point,
@@ -9,12 +15,17 @@ pub data Camera {
   trolley: Point,
   // The side of the view that comes out at the top of the picture.
   facing: Direction = :up,
+  lens: Lens = :normal,
 }
 
 pub fn Camera.source_of(self, cell: Point) -> Point {
   // Going up the picture goes the way that the camera faces, and nothing is mirrored.
-  claim result.x == @aim.x + @facing.dx * (@middle.y - cell.y) - @facing.dy * (cell.x - @middle.x)
-  claim result.y == @aim.y + @facing.dy * (@middle.y - cell.y) + @facing.dx * (cell.x - @middle.x)
+  claim result.x
+    == @aim.x
+      + @lens.reach * (@facing.dx * (@middle.y - cell.y) - @facing.dy * (cell.x - @middle.x))
+  claim result.y
+    == @aim.y
+      + @lens.reach * (@facing.dy * (@middle.y - cell.y) + @facing.dx * (cell.x - @middle.x))
 
   (across, down) = (cell.x - @middle.x, cell.y - @middle.y)
   (dx, dy) = match @facing {
@@ -24,7 +35,7 @@ pub fn Camera.source_of(self, cell: Point) -> Point {
     :left => (down, -across)
   }
 
-  Point { x: @aim.x + dx, y: @aim.y + dy }
+  Point { x: @aim.x + dx * @lens.reach, y: @aim.y + dy * @lens.reach }
 }
 
 // The view goes wherever the trolley does.

@@ -21,6 +21,7 @@ pub const exhibits: List<Exhibit> = [
   pinwheel,
   freeze_frame,
   follow_spot,
+  spiral_staircase,
 ]
 
 const closed_circuit = Exhibit {
@@ -273,6 +274,41 @@ const follow_spot = Exhibit {
       #..aaa...@..#~~~~~~~~~#
       #...........###########
       #######################
+      """,
+  },
+}
+
+const spiral_staircase = Exhibit {
+  title: "Spiral Staircase",
+  par: 58,
+  placard: """
+    The last camera has a wide lens. It films every second cell, so each copy is
+    half as long as the one before.
+    """,
+  hint: """
+    Push the bench into the top left, one cell short of the corner. Park the
+    trolley on the rail's spur, and turn it to face left.
+    """,
+  plan: Plan {
+    shift: (-8, 0),
+    has_swivel: true,
+    lens: :wide,
+    drawing: """
+      ##########################
+      #........................#
+      #..aaaaaaaaaaaaaaaaaaaaa.#
+      #............#~~~~~~~~~~.#
+      #............#~~~~~~~~~~##
+      #....@.......#~~~~~~~~~~##
+      #............#~~~~~~~~~~##
+      #...C+++.....#~~~~~~~~~~##
+      #.....+......#~~~~~~~~~~##
+      #............#~~~~##~~~~##
+      #............#~~~~E#~~~~##
+      ##############~~~###~~~~##
+      ##############~~~~~~~~~~##
+      ##############~~~~~~~~~~##
+      ##########################
       """,
   },
 }

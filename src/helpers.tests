@@ -13,6 +13,7 @@ pub const escapes: List<Text> = [
   "ssgsddtwwwwdddsdsddddsdsssssaaawww",
   "wwwwwgss ssdddddddddddddd",
   "wwwaaaaaaasddddwwdddddgdttddsssddwwwwdddssddd",
+  "assgddsTdwwwwwwdddddddddddddddddwasasssssssssssaaaaaawwwdd",
 ]
 
 // A room whose view can't be moved. Its trolley is out of the way, behind the east wall.

@@ -5,7 +5,7 @@
 //     C  the trolley      +  its rail, over floor      =  its rail, over the display
 //
 // The drawings are part of the program, so a mistake in one is a bug, and panics.
-import ./camera { Camera }
+import ./camera { Camera, Lens }
 import ./grid { Area, Point }
 import ./room { Room, Tile }
 import ./scene { Scene }
@@ -15,6 +15,7 @@ pub data Plan {
   // How far the view starts from the display, to the right and downward.
   shift: (Int, Int),
   has_swivel: Bool = false,
+  lens: Lens = :normal,
 }
 
 pub fn Plan.opening_scene(self) -> Scene {
@@ -33,7 +34,7 @@ pub fn Plan.opening_scene(self) -> Scene {
   benches = "abc".bytes.filter_map(letter => Area.around(places_of(marks, letter)))
   middle = room.display_area().middle()
   aim = Point { x: middle.x + @shift.0, y: middle.y + @shift.1 }
-  camera = Camera { middle, aim, trolley: only_place_of(marks, 'C') }
+  camera = Camera { middle, aim, trolley: only_place_of(marks, 'C'), lens: @lens }
   Scene.new(room, only_place_of(marks, '@'), benches, camera)
 }
 

@@ -1,4 +1,5 @@
-import ./helpers { filmed, played }
+import ./gallery { exhibits }
+import ./helpers { escapes, filmed, played }
 import ./plan { Plan }
 
 // A room for tests of walking and pushing. Its display is behind the east wall, and films nothing.
@@ -133,4 +134,26 @@ test "she has to be under the trolley to work it" {
 test "a camera with no rail or swivel can't be worked" {
   scene = played(Plan { drawing: "@C~", shift: (0, 0) }.opening_scene(), "d")
   expect scene.after(each(Action.grip, Action.turn(:clockwise))) is none
+}
+
+test "a wide lens halves a bench, and misses the cells between those that it films" {
+  plan = Plan { drawing: "aaaab@.C..~~~~~", shift: (-8, 0), lens: :wide }
+  expect shown(played(plan.opening_scene(), " ")) == "===~~"
+}
+
+test "in the last room, one bench grows a spiral" {
+  end = played(exhibits[9].plan.opening_scene(), escapes[9])
+  expect shown(end) == """
+    ~~~~~~~~=~
+    ~~~~~~~~=~
+    ~~~~~~~~=~
+    ~~~~~~~~=~
+    ~~~~~~~~=~
+    ~~~~~~~~=~
+    ~~~~~~~~=~
+    ~~==~~~~=~
+    ~~=~~~~~=~
+    ~~=~~~~~=~
+    ~~=======~
+    """
 }
