@@ -50,19 +50,18 @@ fn look_now(scene: Scene, next: Picture, place: Point, is_filmed: Bool) -> Look 
 
   if place == scene.camera.trolley { return looks.trolley(scene.camera.facing) }
 
-  if scene.picture.get(place) is some(image) {
-    return if next.has(place) {
-      looks.copy_of(image, generation(scene, place))
-    } else {
-      looks.fading
-    }
+  ground = ground_look(scene, next, place, is_filmed)
+  if not scene.room.rail.has(place) { return ground }
+  ground.under_rail(direction => scene.room.rail.has(place.step(direction)))
+}
+
+fn ground_look(scene: Scene, next: Picture, place: Point, is_filmed: Bool) -> Look {
+  match (scene.picture.get(place), next.has(place)) {
+    (some(image), true) => looks.copy_of(image, generation(scene, place))
+    (some(_), false) => looks.fading
+    (none, true) => looks.arriving
+    (none, false) => bare_look(scene, place, is_filmed)
   }
-
-  if next.has(place) { return looks.arriving }
-
-  bare = bare_look(scene, place, is_filmed)
-  if bare == looks.bench or not scene.room.rail.has(place) { return bare }
-  bare.under_rail(direction => scene.room.rail.has(place.step(direction)))
 }
 
 fn caretaker_look(scene: Scene) -> Look {

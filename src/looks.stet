@@ -7,12 +7,13 @@ import ./scene { Image }
 pub data Look { glyph: Text, ink: u8, paper: u8 }
 
 const backdrop: u8 = 233
+const rail_ink: u8 = 213
 
 pub const blank = Look { glyph: "  ", ink: backdrop, paper: backdrop }
 pub const wall = Look { glyph: "██", ink: 244, paper: 244 }
 pub const floor = Look { glyph: "  ", ink: 180, paper: 238 }
 pub const filmed_floor = Look { glyph: "· ", ink: 117, paper: 24 }
-pub const dark_display = Look { glyph: "░░", ink: 236, paper: 16 }
+pub const dark_display = Look { glyph: "░░", ink: 240, paper: 16 }
 pub const filmed_display = Look { glyph: "·░", ink: 25, paper: 17 }
 pub const arriving = Look { glyph: "++", ink: 120, paper: 22 }
 pub const fading = Look { glyph: "--", ink: 224, paper: 131 }
@@ -45,11 +46,16 @@ table rail_joint(up: Bool, down: Bool, left: Bool, right: Bool) -> Str {
   false | false | _     | _     => "─"
 }
 
-// The rail is drawn over the floor or the dark display, and leaves enough to tell which.
+// The rail takes the left half of a cell. The right half still says whether that will hold her.
 pub fn Look.under_rail(self, leads: fn(Direction) -> Bool) -> Look {
   joint = rail_joint(leads(:up), leads(:down), leads(:left), leads(:right))
-  rest = if @glyph.ends_with("░") { "░" } else if leads(:right) { "─" } else { " " }
-  Look { glyph: "{joint}{rest}", ink: 213, paper: @paper }
+  if self == floor or self == filmed_floor {
+    Look { ..self, glyph: joint + if leads(:right) { "─" } else { " " }, ink: rail_ink }
+  } else if self == dark_display or self == filmed_display {
+    Look { ..self, glyph: joint + if leads(:right) { "╌" } else { "." }, ink: rail_ink }
+  } else {
+    Look { ..self, glyph: joint + @glyph.last_bytes(1) }
+  }
 }
 
 // As in real video feedback, the color drifts each time that a picture is copied again.

@@ -66,7 +66,7 @@ test "a screen of any size can be drawn" (columns: u8, rows: u8) {
 test "the rail is drawn, and the trolley shows which way the camera faces" {
   plan = Plan { drawing: "@C++~\n...=~", shift: (0, 9), has_swivel: true }
   expect board.draw_now(plan.opening_scene()).text().contains("@@C↑──╮ ░░")
-  expect board.draw_now(plan.opening_scene()).text().contains("      │░░░")
+  expect board.draw_now(plan.opening_scene()).text().contains("      │.░░")
   expect board.draw_now(helpers.played(plan.opening_scene(), "dgdt")).text().contains("──@→╮ ░░")
 }
 
@@ -111,4 +111,9 @@ test "the camera's keys are offered when she's under the trolley" {
   expect screen_after("naaaaag").contains("g let go")
   expect screen_after("nndddw").contains("t turn the view")
   expect screen_after("wwwwwwdd").contains("bolted in place")
+}
+
+test "the rail shows over a lit cell too" {
+  scene = helpers.played(Plan { drawing: "a@C==", shift: (-3, 0) }.opening_scene(), " ")
+  expect board.draw_now(scene).text().contains("==@@C↑─:─)")
 }
