@@ -8,6 +8,8 @@ pub type App {
   pub readonly attempts: List<Attempt>,
   pub readonly room: Size = 0,
   pub readonly shows_hint: Bool = false,
+  // The help is also the title page.
+  pub readonly shows_help: Bool = true,
 } where room < attempts.size == exhibits.size
 
 pub fn App.new() -> App {
@@ -25,6 +27,10 @@ pub fn App.undo(edit self) { @attempts[@room].undo() }
 pub fn App.restart(edit self) { @attempts[@room].restart() }
 
 pub fn App.toggle_hint(edit self) { @shows_hint = not @shows_hint }
+
+pub fn App.toggle_help(edit self) { @shows_help = not @shows_help }
+
+pub fn App.is_finished(self) -> Bool { @attempts.all(attempt => attempt.best is not none) }
 
 // Any room can be visited, and the last one is next to the first.
 pub fn App.change_room(edit self, by: Int) {

@@ -20,6 +20,8 @@ const legend_row = 22
 const keys_row = 23
 const board_gap = 2
 
+const star = "★"
+
 const legend: List<(Look, Text)> = [
   (looks.bench, "bench"),
   (looks.trolley(:up), "trolley"),
@@ -38,6 +40,7 @@ const room_keys: List<(Text, Text)> = [
   ("r", "restart"),
   ("n/p", "room"),
   ("h", "hint"),
+  ("?", "help"),
   ("q", "quit"),
 ]
 
@@ -68,17 +71,21 @@ pub fn of_room(app: App) -> Frame {
 fn title(app: App) -> List<Run> {
   var runs: List<Run> = [Tone.strong.run("{app.room + 1}. {app.exhibit().title}".pad_end(28))]
   for room, attempt in app.attempts {
-    mark = if attempt.best is some(best) { medal(best, exhibits[room].par) } else { "·" }
     tone: Tone = if attempt.best is none { :quiet } else { :good }
-    runs.push(Run { text: mark, style: Style { ..tone.style(), reverse: room == app.room } })
+    runs.push(Run {
+      text: mark(app, room),
+      style: Style { ..tone.style(), reverse: room == app.room },
+    })
+
     runs.push(Tone.plain.run(" "))
   }
 
   runs + [Tone.plain.run("Turn {app.attempt().now.turn}, par {app.exhibit().par}".pad_start(28))]
 }
 
-fn medal(turns: Int, par: Int) -> Str {
-  if turns <= par { "★" } else { "✓" }
+fn mark(app: App, room: Size) -> Text {
+  best = app.attempts[room].best else return "·"
+  if best <= exhibits[room].par { star } else { "✓" }
 }
 
 fn message(app: App) -> (Text, Tone) {
@@ -86,10 +93,19 @@ fn message(app: App) -> (Text, Tone) {
   match scene.status() {
     :fallen =>
       ("The display is dark here, and you drop through it.\nPress u to take that back.", :bad)
+    :escaped if app.is_finished() => (ending(app), :good)
     :escaped => ("You're out, in {scene.turn} turns.\nPress Enter to go on.", :good)
     :standing if app.shows_hint => (app.exhibit().hint, :strong)
     :standing => (app.exhibit().placard, :plain)
   }
+}
+
+fn ending(app: App) -> Text {
+  stars = List.filled_by(exhibits.size, room => mark(app, room)).count(shown => shown == star)
+  """
+    The last door opens on the morning. You've escaped from the whole gallery!
+    {stars} of its {exhibits.size} rooms were in par. Press n or p to look round again.
+    """
 }
 
 // The keys that work the camera from where she stands.
@@ -150,6 +166,6 @@ fn legend_runs() -> List<Run> {
   legend.flat_map(((look, name)) => [look.run(), Tone.quiet.run(" {name} ")])
 }
 
-fn put_centered(edit page: Frame, row: Size, runs: [Run]) {
+pub fn put_centered(edit page: Frame, row: Size, runs: [Run]) {
   page.put_row((page.columns - tui.row_width(runs)) / 2, row, runs)
 }

@@ -2,6 +2,7 @@
 import extra/term_ui as ui
 import extra/tui { Key }
 import ./app { App }
+import ./help
 import ./page
 import ./scene { Action }
 
@@ -33,14 +34,24 @@ pub fn show(edit app: App) {
     }
 
     handle_keys(edit app)
+    shown = if app.shows_help { help.draw() } else { page.of_room(app) }
     ui.canvas((edit frame) => {
       frame.put_frame(0, 0, page.blank(columns, rows))
-      frame.put_frame((columns - page.columns) / 2, (rows - page.rows) / 2, page.of_room(app))
+      frame.put_frame((columns - page.columns) / 2, (rows - page.rows) / 2, shown)
     })
   })
 }
 
 fn handle_keys(edit app: App) {
+  if ui.is_pressed(:char('?')) { app.toggle_help() }
+  if not app.shows_help { return handle_room_keys(edit app) }
+
+  for key in [Key.enter, :escape, :char(' ')] {
+    if ui.is_pressed(key) { app.toggle_help() }
+  }
+}
+
+fn handle_room_keys(edit app: App) {
   for (key, action) in action_keys {
     if ui.is_pressed(key) { app.act(action) }
   }

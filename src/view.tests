@@ -4,10 +4,10 @@ import ./gallery { exhibits }
 import ./helpers { escapes }
 import ./plan { Plan }
 
-// Returns the text on the screen after these keys are typed.
+// Returns the text on the screen after these keys are typed, once the title page is closed.
 fn screen_after(keys: Str) -> Text {
   var app = App.new(), session = ui.Session.new((80, 24))
-  session.send_keys(keys)
+  session.send_keys("\r{keys}", uses_alt: false)
   render(edit session, edit app)
 }
 
@@ -52,6 +52,7 @@ test "each move is marked with what it would do" {
 
 test "a terminal that's too small says so, and takes no moves until it's larger" {
   var app = App.new(), session = ui.Session.new(each((79, 24), (80, 23)))
+  app.toggle_help()
   session.send_keys("w")
   expect render(edit session, edit app).contains("Please enlarge")
   session.resize((80, 24))
@@ -60,6 +61,8 @@ test "a terminal that's too small says so, and takes no moves until it's larger"
 
 test "a screen of any size can be drawn" (columns: u8, rows: u8) {
   var app = App.new(), session = ui.Session.new((Int(columns), Int(rows)))
+  _ = render(edit session, edit app)
+  app.toggle_help()
   _ = render(edit session, edit app)
 }
 
@@ -116,4 +119,17 @@ test "the camera's keys are offered when she's under the trolley" {
 test "the rail shows over a lit cell too" {
   scene = helpers.played(Plan { drawing: "a@C==", shift: (-3, 0) }.opening_scene(), " ")
   expect board.draw_now(scene).text().contains("==@@C↑─:─)")
+}
+
+test "the game opens on the help, which takes no moves, and ? brings it back" {
+  var app = App.new(), session = ui.Session.new((80, 24))
+  expect render(edit session, edit app).contains("Press Enter to play.")
+  expect screen_after("w?").contains("Press Enter to play.")
+  expect screen_after(each("w?wwur?", "w?n\r", "w? ")) == screen_after("w")
+}
+
+test "the whole gallery can be played through to its ending" {
+  screen = screen_after(" " + escapes.join("\r"))
+  expect screen.contains("You've escaped from the whole gallery!")
+  expect screen.contains("9 of its 10 rooms were in par.")
 }
