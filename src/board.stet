@@ -85,9 +85,12 @@ fn look_next(scene: Scene, next: Picture, place: Point) -> Look {
 
 // A cell without her or a picture on it.
 fn bare_look(scene: Scene, place: Point, is_filmed: Bool) -> Look {
-  if bench_at(scene.benches, place) is not none { return looks.bench }
+  if bench_at(scene.benches, place) is not none {
+    return if is_filmed { looks.filmed_bench } else { looks.bench }
+  }
 
   match scene.room.tile_at(place) {
+    :wall if is_filmed => looks.filmed_wall
     :wall => if is_buried(scene.room, place) { looks.blank } else { looks.wall }
     :floor => if is_filmed { looks.filmed_floor } else { looks.floor }
     :display => if is_filmed { looks.filmed_display } else { looks.dark_display }

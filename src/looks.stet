@@ -11,6 +11,7 @@ const rail_ink: u8 = 213
 
 pub const blank = Look { glyph: "  ", ink: backdrop, paper: backdrop }
 pub const wall = Look { glyph: "██", ink: 244, paper: 244 }
+pub const filmed_wall = Look { glyph: "▓▓", ink: 67, paper: 24 }
 pub const floor = Look { glyph: "  ", ink: 180, paper: 238 }
 pub const filmed_floor = Look { glyph: "· ", ink: 117, paper: 24 }
 pub const dark_display = Look { glyph: "░░", ink: 240, paper: 16 }
@@ -19,6 +20,7 @@ pub const arriving = Look { glyph: "++", ink: 120, paper: 22 }
 pub const fading = Look { glyph: "--", ink: 224, paper: 131 }
 pub const exit = Look { glyph: "[]", ink: 16, paper: 46 }
 pub const bench = Look { glyph: "==", ink: 223, paper: 94 }
+pub const filmed_bench = Look { glyph: "==", ink: 16, paper: 179 }
 pub const caretaker = Look { glyph: "@@", ink: 16, paper: 226 }
 pub const fallen = Look { glyph: "><", ink: 231, paper: 160 }
 

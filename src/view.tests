@@ -133,3 +133,7 @@ test "the whole gallery can be played through to its ending" {
   expect screen.contains("You've escaped from the whole gallery!")
   expect screen.contains("9 of its 10 rooms were in par.")
 }
+
+test "the view is marked where it lies over a wall" {
+  expect screen_after("n").contains("██▓▓▓▓▓▓▓▓▓▓██")
+}
