@@ -137,3 +137,26 @@ test "the whole gallery can be played through to its ending" {
 test "the view is marked where it lies over a wall" {
   expect screen_after("n").contains("██▓▓▓▓▓▓▓▓▓▓██")
 }
+
+test "on the way out of every room, the picture that's drawn as next is the one that comes" {
+  room = each(0..exhibits.size)
+  var scene = exhibits[room].plan.opening_scene()
+  left = scene.room.display_area().left - 1
+  for key in escapes[room].chars {
+    rows = board.draw_next(scene).text().lines().map(row => row.char_list())
+    next = helpers.played(scene, "{key}")
+    for cell in scene.room.display_cells() {
+      expected = match (cell == scene.caretaker, next.picture.get(cell)) {
+        (true, some(_)) => '@'
+        (true, none) => '>'
+        (false, some(:bench)) => ':'
+        (false, some(:caretaker)) => '('
+        (false, none) => '░'
+      }
+
+      expect rows[cell.y][(cell.x - left) * 2] == expected
+    }
+
+    scene = next
+  }
+}
