@@ -4,7 +4,7 @@ import ./furniture { Bench, bench_at }
 import ./grid { Direction, Point, Spin }
 import ./room { Room }
 
-// `grip` takes hold of the trolley's pole, or lets go of it.
+// `grip` takes hold of the trolley, or lets go of it.
 pub type Action = walk(Direction) | wait | grip | turn(Spin)
 
 pub type Status = standing | fallen | escaped
@@ -100,6 +100,14 @@ pub fn Scene.can_turn(self) -> Bool { @is_at_trolley() and @room.has_swivel }
 pub fn Scene.after(self, action: Action) -> Scene? {
   claim if result is some(next) { next.picture == @next_picture() and next.turn == @turn + 1 }
 
+  // While she's standing, she can always wait, and step onto any cell that has no wall or bench.
+  claim if @status() is :standing and action is :wait { result is not none }
+  claim if @status() is :standing
+      and action is :walk(direction)
+      and is_open(self, @caretaker.step(direction)) {
+    result is some(next) and next.caretaker == @caretaker.step(direction)
+  }
+
   // No bench is lost or broken. Each stays where it was, or slides whole the way that she walks.
   claim if result is some(next) {
     next.benches.size == @benches.size and every i in 0..@benches.size {
@@ -138,6 +146,10 @@ fn Scene.walk(edit self, direction: Direction) -> Bool {
   if @is_holding { @camera = @camera.dragged(direction) }
   @caretaker = target
   true
+}
+
+spec fn is_open(scene: Scene, place: Point) -> Bool {
+  scene.room.tile_at(place) is not :wall and every bench in scene.benches { not bench.has(place) }
 }
 
 spec fn has_slid(from: Bench, to: Bench, direction: Direction) -> Bool {
