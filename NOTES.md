@@ -12,3 +12,16 @@
 4. **Solid things stay solid.** I'm never inside a wall or a bench, benches stay whole, apart and on the floor, and the trolley stays on its rail.
 5. **Every room can be escaped,** and never by just walking to the door.
 6. **No mistake is final.** Undo puts back exactly what was there, even after a fall or a restart.
+
+## Other rules
+- Walking, waiting, taking hold, letting go and turning the view each take a turn. A move that's blocked takes none.
+- She and the picture move together, so she can step onto a cell just as it lights up.
+- She hides whatever she stands on from the camera.
+- She pushes one bench at a time, and can't pull. A bench never goes onto the display, lit or not, or into the exit.
+- The trolley and its rail are overhead, so they block nothing and aren't filmed. Walking off the rail lets go of the trolley.
+- Some cameras have no rail, and some don't swivel.
+- A fall stops the room until she undoes it or restarts. It isn't prevented, and undo has no limit.
+- Every room is open from the start, and keeps its state while she's in another. Nothing is saved between runs.
+- An escape earns ✓, or ★ if it's within par, which is the shortest known route. Undo doesn't take that away.
+- A copy's color says how many times it's been copied on the way to its cell, and has no effect on play.
+- In a terminal that's too small for the preview, the game takes no key but quit.
