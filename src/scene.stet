@@ -50,6 +50,7 @@ pub fn Scene.status(self) -> Status {
   // **I fall only through a dark display,** and a dark display never holds me.
   claim (result is :fallen)
     == (@room.tile_at(@caretaker) is :display and not @picture.has(@caretaker))
+  claim (result is :escaped) == (@room.tile_at(@caretaker) is :exit)
 
   match @room.tile_at(@caretaker) {
     :exit => :escaped
@@ -99,6 +100,7 @@ pub fn Scene.can_turn(self) -> Bool { @is_at_trolley() and @room.has_swivel }
 // Returns the scene one turn later, or none if she can't do that, in which case no time passes.
 pub fn Scene.after(self, action: Action) -> Scene? {
   claim if result is some(next) { next.picture == @next_picture() and next.turn == @turn + 1 }
+  claim if result is some(next) { identical(next.room, @room) }
 
   // While she's standing, she can always wait, and step onto any cell that has no wall or bench.
   claim if @status() is :standing and action is :wait { result is not none }
