@@ -8,9 +8,9 @@ import ./plan { Plan }
 import ./preview { Outcome }
 import ./scene { Scene }
 
-type Cell = (Int, Int)
+pub type Cell = (Int, Int)
 
-type Model {
+pub data Model {
   marks: Map<Cell, u8>,
   benches: Map<Cell, u8>,
   her: Cell,
@@ -30,7 +30,7 @@ fn cells_marked(marks: Map<Cell, u8>, wanted: Str) -> List<Cell> {
 
 fn midway(values: [Int]) -> Int { (values.sorted()[0] + values.sorted()[values.size - 1]) / 2 }
 
-fn Model.new(plan: Plan) -> Model {
+pub fn Model.new(plan: Plan) -> Model {
   var marks = Map<Cell, u8>()
   for y, row in plan.drawing.lines() {
     for x, mark in row.bytes { marks[(x, y)] = mark }
@@ -58,12 +58,12 @@ fn Model.new(plan: Plan) -> Model {
 
 fn Model.is_on(self, cell: Cell, wanted: Str) -> Bool { wanted.has(@marks.get(cell) else '#') }
 
-fn Model.outcome(self) -> Outcome {
+pub fn Model.outcome(self) -> Outcome {
   if @is_on(@her, "E") { return :escapes }
   if @is_on(@her, "~=") and not @picture.has(@her) { :falls } else { :safe }
 }
 
-fn Model.after(self, key: Char) -> Model? {
+pub fn Model.after(self, key: Char) -> Model? {
   if @outcome() is not :safe { return none }
 
   var next = copy self
@@ -93,6 +93,11 @@ fn Model.after(self, key: Char) -> Model? {
   }
 
   if is_allowed { next } else { none }
+}
+
+pub fn Model.outcome_of(self, key: Char) -> Outcome {
+  next = @after(key) else return :blocked
+  next.outcome()
 }
 
 fn Model.turn(edit self) -> Bool {
@@ -137,15 +142,22 @@ fn expect_alike(scene: Scene, model: Model) {
   }
 }
 
-type RoomNumber = Int where 0 <= it < 10
+pub type RoomNumber = Int where 0 <= it < 10
 type KeyNumber = Int where 0 <= it < 8
-type Detour = List<KeyNumber> where it.size <= 40
+pub type Detour = List<KeyNumber> where it.size <= 40
+
+// Random keys seldom reach the display, so they begin from somewhere along the way out.
+pub fn detour_keys(room: RoomNumber, from: u8, detour: Detour) -> Text {
+  var keys = copy escapes[room].first_bytes(Int(from) % escapes[room].size)
+  for number in detour { keys.push("wasd gtT"[number]) }
+  keys
+}
 
 fn play_both(room: Size, keys: Str) {
   var attempt = Attempt.new(exhibits[room].plan.opening_scene()), model = Model(exhibits[room].plan)
   for key in keys.chars {
     next = model.after(key)
-    expected: Outcome = if next is some(moved) { moved.outcome() } else { :blocked }
+    expected = model.outcome_of(key)
     expect preview.outcome_of(attempt.now, action_of(key)) == expected
 
     attempt.act(action_of(key))
@@ -163,10 +175,7 @@ test "the model agrees on the way out of every room" {
   play_both(room, escapes[room])
 }
 
-// Random keys seldom reach the display, so they begin from somewhere along the way out.
 test "the model agrees on any detour" (room: RoomNumber, from: u8, detour: Detour) {
   expect exhibits.size == 10
-  var keys = copy escapes[room].first_bytes(Int(from) % escapes[room].size)
-  for number in detour { keys.push("wasd gtT"[number]) }
-  play_both(room, keys)
+  play_both(room, detour_keys(room, from, detour))
 }

@@ -160,3 +160,17 @@ test "on the way out of every room, the picture that's drawn as next is the one 
     scene = next
   }
 }
+
+test "the forecast warns her when waiting would drop her" {
+  // In Self-Portrait, she has just stepped onto her own copy.
+  keys = "nnnnnwwgwwdddsssdd"
+  expect screen_after(keys).contains("→ safe     stay FALL")
+  expect screen_after("{keys} ").contains("you drop through it")
+}
+
+test "each way has its own forecast while she holds the trolley" {
+  // In Follow Spot, the rail leads onto the display, which is dark.
+  screen = screen_after("ppwwwwddgd")
+  expect screen.contains("g let go")
+  expect screen.contains("← safe     ↑ blocked  ↓ blocked  → FALL     stay safe")
+}
