@@ -19,6 +19,7 @@ pub data Model {
   // Each display cell's source, which is moved and turned as a whole.
   sources: Map<Cell, Cell>,
   aim: Cell,
+  clockwise_turns: Int = 0,
   // It holds = for a bench, and @ for her.
   picture: Map<Cell, u8> = Map(),
   has_swivel: Bool,
@@ -56,28 +57,32 @@ pub fn Model.new(plan: Plan) -> Model {
   }
 }
 
-fn Model.is_on(self, cell: Cell, wanted: Str) -> Bool { wanted.has(@marks.get(cell) else '#') }
+pub fn Model.is_on(self, cell: Cell, wanted: Str) -> Bool { wanted.has(@marks.get(cell) else '#') }
 
 pub fn Model.outcome(self) -> Outcome {
   if @is_on(@her, "E") { return :escapes }
   if @is_on(@her, "~=") and not @picture.has(@her) { :falls } else { :safe }
 }
 
-pub fn Model.after(self, key: Char) -> Model? {
-  if @outcome() is not :safe { return none }
-
-  var next = copy self
-  next.picture.clear()
+pub fn Model.next_picture(self) -> Map<Cell, u8> {
+  var picture = Map<Cell, u8>()
   for cell, source in @sources {
     if source == @her {
-      next.picture[cell] = '@'
+      picture[cell] = '@'
     } else if @benches.has(source) {
-      next.picture[cell] = '='
+      picture[cell] = '='
     } else if @picture.get(source) is some(shown) {
-      next.picture[cell] = shown
+      picture[cell] = shown
     }
   }
 
+  picture
+}
+
+pub fn Model.after(self, key: Char) -> Model? {
+  if @outcome() is not :safe { return none }
+
+  var next = Model { ..self, picture: @next_picture() }
   is_allowed = match key {
     'w' => next.walk(0, -1)
     'a' => next.walk(-1, 0)
@@ -101,6 +106,7 @@ pub fn Model.outcome_of(self, key: Char) -> Outcome {
 }
 
 fn Model.turn(edit self) -> Bool {
+  @clockwise_turns += 1
   (x, y) = @aim
   @sources =
     Map.of_pairs(@sources.map((cell, source) => (cell, (x - (source.1 - y), y + (source.0 - x)))))

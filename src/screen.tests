@@ -1,11 +1,12 @@
 // A player has only the screen. These tests type into the view, and after every key they compare
 // what it shows with what the plain model says will happen.
 import extra/term_ui as ui
-import extra/tui { Frame }
+import extra/tui { Frame, Style }
 import ./app { App }
 import ./gallery { exhibits }
 import ./helpers { escapes }
-import ./model { Detour, Model, RoomNumber, detour_keys }
+import ./looks { Look }
+import ./model { Cell, Detour, Model, RoomNumber, detour_keys }
 import ./preview { Outcome }
 import ./view
 
@@ -39,7 +40,122 @@ fn expect_forecast(screen: Frame, model: Model) {
     == [moves.map(((label, key)) => "{label} {word_for(model.outcome_of(key))}").join(" ")]
 }
 
-fn expect_shows(screen: Frame, model: Model) { expect_forecast(screen, model) }
+// The glyphs are written out here, since they're all that a player without color has.
+fn drawn(glyph: Str, colors: Look) -> Look { Look { ..colors, glyph } }
+
+fn copy_look(shown: u8) -> Look {
+  drawn(if shown == '@' { "()" } else { "::" }, looks.blank)
+}
+
+fn bare_look(model: Model, cell: Cell, is_in_view: Bool) -> Look {
+  (unmarked, marked) = if model.benches.has(cell) {
+    (drawn("==", looks.bench), drawn("==", looks.filmed_bench))
+  } else if model.is_on(cell, "E") {
+    (drawn("[]", looks.exit), drawn("[]", looks.exit))
+  } else if model.is_on(cell, "~=") {
+    (drawn("░░", looks.dark_display), drawn("·░", looks.filmed_display))
+  } else if not model.is_on(cell, "#") {
+    (drawn("  ", looks.floor), drawn("· ", looks.filmed_floor))
+  } else if [-1, 0, 1].all(x => [-1, 0, 1].all(y => model.is_on((cell.0 + x, cell.1 + y), "#"))) {
+    (drawn("  ", looks.blank), drawn("▓▓", looks.filmed_wall))
+  } else {
+    (drawn("██", looks.wall), drawn("▓▓", looks.filmed_wall))
+  }
+
+  if is_in_view { marked } else { unmarked }
+}
+
+const rail_ink: u8 = 213
+
+// The line of box drawing that has these arms: up counts 1, right 2, down 4 and left 8.
+const joints: List<Char> = "││─╰││╭├─╯─┴╮┤┬┼".char_list()
+
+fn rail_look(model: Model, cell: Cell, ground: Look) -> Look {
+  arms = [(0, -1, 1), (1, 0, 2), (0, 1, 4), (-1, 0, 8)]
+    .filter(((dx, dy, _)) => model.is_on((cell.0 + dx, cell.1 + dy), "C+="))
+    .map(arm => arm.2)
+  joint = joints[arms.sum()]
+  match ground.glyph.char_list()[1] {
+    ' ' => Look { ..ground, glyph: "{joint}{if arms.has(2) { "─" } else { " " }}", ink: rail_ink }
+    '░' => Look { ..ground, glyph: "{joint}{if arms.has(2) { "╌" } else { "." }}", ink: rail_ink }
+    half => drawn("{joint}{half}", ground)
+  }
+}
+
+fn room_look(model: Model, next: Map<Cell, u8>, cell: Cell, is_in_view: Bool) -> Look {
+  if cell == model.her and model.outcome() is :falls { return drawn("><", looks.fallen) }
+
+  if cell == model.trolley {
+    arrow = ["↑", "→", "↓", "←"][model.clockwise_turns % 4]
+    if cell != model.her { return drawn("C{arrow}", looks.trolley(:up)) }
+    return drawn("@{arrow}", if model.is_holding { looks.trolley(:up) } else { looks.caretaker })
+  }
+
+  if cell == model.her { return drawn("@@", looks.caretaker) }
+
+  ground = match (model.picture.get(cell), next.has(cell)) {
+    (some(shown), true) => copy_look(shown)
+    (some(_), false) => drawn("--", looks.fading)
+    (none, true) => drawn("++", looks.arriving)
+    (none, false) => bare_look(model, cell, is_in_view)
+  }
+
+  if model.is_on(cell, "C+=") { rail_look(model, cell, ground) } else { ground }
+}
+
+fn next_look(model: Model, next: Map<Cell, u8>, cell: Cell) -> Look {
+  if cell == model.her {
+    is_held = not model.is_on(cell, "~=") or next.has(cell)
+    return if is_held { drawn("@@", looks.caretaker) } else { drawn("><", looks.fallen) }
+  }
+
+  if next.get(cell) is some(shown) { copy_look(shown) } else { bare_look(model, cell, false) }
+}
+
+// What's on the screen below a caption and to its right, as a board's cells.
+type Board { rows: List<List<(Char, Style)>>, left: Int }
+
+fn Board.under(screen: Frame, caption: Str) -> Board {
+  lines = screen.text().lines().map(line => copy line)
+  row = lines.find_where(line => line.contains(caption)) else panic("{caption} isn't shown")
+  Board {
+    rows: screen.runs()[row + 1..]
+      .map(runs => runs.flat_map(run => run.text.char_list().map(char => (char, run.style)))),
+    left: lines[row].cut_text(caption).0.char_count(),
+  }
+}
+
+fn Board.expect_at(self, cell: Cell, look: Look) {
+  halves = @rows[cell.1][@left + cell.0 * 2..][..2]
+  expect (cell, "{halves[0].0}{halves[1].0}") == (cell, look.glyph)
+  if look.glyph.ends_with(":") or look.glyph.ends_with(")") { return }
+
+  style = Style { color: :numbered(look.ink), background: :numbered(look.paper) }
+  expect (cell, halves[0].1, halves[1].1) == (cell, style, style)
+}
+
+fn expect_boards(screen: Frame, model: Model) {
+  (next, in_view) = (model.next_picture(), Set.of(model.sources.values()))
+  room = Board.under(screen, "NOW")
+  for cell, _ in model.marks {
+    room.expect_at(cell, room_look(model, next, cell, in_view.has(cell)))
+  }
+
+  // The next picture has a border of one cell, and its rows line up with the room's.
+  beside = Board.under(screen, "NEXT PICTURE")
+  columns = model.sources.keys().map(cell => cell.0).sorted()
+  rows = model.sources.keys().map(cell => cell.1).sorted()
+  for y in rows[0] - 1..=rows[rows.size - 1] + 1 {
+    for x in columns[0] - 1..=columns[columns.size - 1] + 1 {
+      beside.expect_at((x - columns[0] + 1, y), next_look(model, next, (x, y)))
+    }
+  }
+}
+
+fn expect_shows(screen: Frame, model: Model) {
+  expect_forecast(screen, model)
+  expect_boards(screen, model)
+}
 
 // She takes back each fall, so that the rest of the keys still do something.
 fn watch(room: Size, keys: Str) {

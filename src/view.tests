@@ -174,3 +174,59 @@ test "each way has its own forecast while she holds the trolley" {
   expect screen.contains("g let go")
   expect screen.contains("← safe     ↑ blocked  ↓ blocked  → FALL     stay safe")
 }
+
+// The first row of the room, once these keys have been played.
+fn row_after(plan: Plan, keys: Str) -> Text {
+  board.draw_now(helpers.played(plan.opening_scene(), keys)).text().lines()[0]
+}
+
+test "a copy of her is marked when it's about to go dark, like a bench's" {
+  plan = Plan { drawing: "C@.~", shift: (-2, 0) }
+  expect row_after(plan, "") == "C↑@@  ++"
+  expect row_after(plan, " ") == "C↑@@  ()"
+  expect row_after(plan, "d") == "C↑· @@--"
+  expect row_after(plan, "d ") == "C↑· @@░░"
+}
+
+test "under the rail, a cell still shows whether it will hold her" {
+  // Each cell of the rail copies the cell four to its left, so her copy follows her along it.
+  plan = Plan { drawing: "@..C===", shift: (-4, 0) }
+  expect row_after(plan, "").ends_with("C↑─+─╌─.")
+  expect row_after(plan, " ").ends_with("C↑─)─╌─.")
+  expect row_after(plan, "d").ends_with("C↑─-─+─.")
+  expect row_after(plan, "dd").ends_with("C↑─╌─-─+")
+  expect row_after(plan, "dda").ends_with("C↑─╌─+─-")
+}
+
+test "the dotted view turns with the camera" {
+  // The display is four cells wide, so the view reaches further on one side of its middle.
+  plan = Plan {
+    drawing: ".....#~~~~\n.....#####\n.....#####\n.....#####\n....C@####",
+    shift: (-5, 2),
+    has_swivel: true,
+  }
+
+  (keys, dots) = each(
+    ("a", [(1, 2), (2, 2), (3, 2), (4, 2)]),
+    ("at", [(2, 1), (2, 2), (2, 3), (2, 4)]),
+    ("att", [(0, 2), (1, 2), (2, 2), (3, 2)]),
+    ("aT", [(2, 0), (2, 1), (2, 2), (2, 3)]),
+  )
+  var marked = List<(Int, Int)>()
+  for y, row in board.draw_now(helpers.played(plan.opening_scene(), keys)).text().lines() {
+    for column, char in row.char_list() {
+      if char == '·' { marked.push((column / 2, y)) }
+    }
+  }
+
+  expect marked == dots
+}
+
+test "a rail's joints lead to the rail beside them" {
+  plan = Plan { drawing: "+++.+@~\n+++.+..\n+++...C", shift: (0, 9) }
+  expect board.draw_now(plan.opening_scene()).text() == """
+    ╭─┬─╮   │ @@░░
+    ├─┼─┤   │
+    ╰─┴─╯       C↑
+    """
+}
