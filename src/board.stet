@@ -75,7 +75,9 @@ fn caretaker_look(scene: Scene) -> Look {
 
 fn look_next(scene: Scene, next: Picture, place: Point) -> Look {
   if place == scene.caretaker {
-    is_dropped = scene.room.tile_at(place) is :display and not next.has(place)
+    // A cell that lights up after she has dropped through it is too late to hold her.
+    is_dropped =
+      scene.status() is :fallen or (scene.room.tile_at(place) is :display and not next.has(place))
     return if is_dropped { looks.fallen } else { looks.caretaker }
   }
 

@@ -105,7 +105,7 @@ fn room_look(model: Model, next: Map<Cell, u8>, cell: Cell, is_in_view: Bool) ->
 
 fn next_look(model: Model, next: Map<Cell, u8>, cell: Cell) -> Look {
   if cell == model.her {
-    is_held = not model.is_on(cell, "~=") or next.has(cell)
+    is_held = not model.is_on(cell, "~=") or (model.picture.has(cell) and next.has(cell))
     return if is_held { drawn("@@", looks.caretaker) } else { drawn("><", looks.fallen) }
   }
 

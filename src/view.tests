@@ -230,3 +230,10 @@ test "a rail's joints lead to the rail beside them" {
     ╰─┴─╯       C↑
     """
 }
+
+test "once she has fallen, the next picture doesn't show her as held" {
+  // She steps onto the display a turn before the bench's second copy reaches her cell.
+  scene = helpers.played(helpers.filmed("a~~\n..@", (-1, 0)), "w")
+  expect scene.status() is :fallen and scene.next_picture().has(scene.caretaker)
+  expect board.draw_next(scene).text().contains("::><")
+}
