@@ -57,7 +57,7 @@ fn look_now(scene: Scene, next: Picture, place: Point, is_filmed: Bool) -> Look 
 
 fn ground_look(scene: Scene, next: Picture, place: Point, is_filmed: Bool) -> Look {
   match (scene.picture.get(place), next.has(place)) {
-    (some(image), true) => looks.copy_of(image, generation(scene, place))
+    (some(pixel), true) => looks.copy_of(pixel.image, pixel.generation)
     (some(_), false) => looks.fading
     (none, true) => looks.arriving
     (none, false) => bare_look(scene, place, is_filmed)
@@ -81,8 +81,8 @@ fn look_next(scene: Scene, next: Picture, place: Point) -> Look {
     return if is_dropped { looks.fallen } else { looks.caretaker }
   }
 
-  image = next.get(place) else return bare_look(scene, place, false)
-  looks.copy_of(image, generation(scene, place))
+  pixel = next.get(place) else return bare_look(scene, place, false)
+  looks.copy_of(pixel.image, pixel.generation)
 }
 
 // A cell without her or a picture on it.
@@ -98,19 +98,6 @@ fn bare_look(scene: Scene, place: Point, is_filmed: Bool) -> Look {
     :display => if is_filmed { looks.filmed_display } else { looks.dark_display }
     :exit => looks.exit
   }
-}
-
-// How many other cells of the display a picture passes through on its way to this one. It's 0 where
-// the picture goes round in a loop, and has no beginning.
-fn generation(scene: Scene, cell: Point) -> Size {
-  var source = scene.camera.source_of(cell)
-  for count in 0..scene.room.tiles.size {
-    if scene.room.tile_at(source) is not :display { return count }
-    if source == cell { break }
-    source = scene.camera.source_of(source)
-  }
-
-  0
 }
 
 // Only the faces of the walls are drawn, and not the masonry behind them.

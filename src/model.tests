@@ -10,6 +10,10 @@ import ./scene { Scene }
 
 pub type Cell = (Int, Int)
 
+// The mark is = for a bench and @ for her. `hops` counts the cells of the display that it came
+// through.
+pub data Lit { mark: u8, hops: Size = 0 }
+
 pub data Model {
   marks: Map<Cell, u8>,
   benches: Map<Cell, u8>,
@@ -20,8 +24,7 @@ pub data Model {
   sources: Map<Cell, Cell>,
   aim: Cell,
   clockwise_turns: Int = 0,
-  // It holds = for a bench, and @ for her.
-  picture: Map<Cell, u8> = Map(),
+  picture: Map<Cell, Lit> = Map(),
   has_swivel: Bool,
 }
 
@@ -64,15 +67,15 @@ pub fn Model.outcome(self) -> Outcome {
   if @is_on(@her, "~=") and not @picture.has(@her) { :falls } else { :safe }
 }
 
-pub fn Model.next_picture(self) -> Map<Cell, u8> {
-  var picture = Map<Cell, u8>()
+pub fn Model.next_picture(self) -> Map<Cell, Lit> {
+  var picture = Map<Cell, Lit>()
   for cell, source in @sources {
     if source == @her {
-      picture[cell] = '@'
+      picture[cell] = Lit { mark: '@' }
     } else if @benches.has(source) {
-      picture[cell] = '='
-    } else if @picture.get(source) is some(shown) {
-      picture[cell] = shown
+      picture[cell] = Lit { mark: '=' }
+    } else if @picture.get(source) is some(lit) {
+      picture[cell] = Lit { ..lit, hops: lit.hops + 1 }
     }
   }
 
@@ -138,13 +141,14 @@ fn expect_alike(scene: Scene, model: Model) {
   expect scene.is_holding == model.is_holding
   for (x, y), _ in model.marks {
     expect scene.benches.any(bench => bench.has(Point { x, y })) == model.benches.has((x, y))
-    shown: u8? = match scene.picture.get(Point { x, y }) {
+    shown: u8? = match scene.picture.get(Point { x, y })?.image {
       some(:bench) => '='
       some(:caretaker) => '@'
       none => none
     }
 
-    expect shown == model.picture.get((x, y))
+    expect shown == model.picture.get((x, y))?.mark
+    expect scene.picture.get(Point { x, y })?.generation == model.picture.get((x, y))?.hops
   }
 }
 

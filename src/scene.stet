@@ -12,8 +12,11 @@ pub type Status = standing | fallen | escaped
 // What the camera can see. Bare floor, walls and doors film as darkness.
 pub type Image = bench | caretaker
 
+// The generation is 0 for a copy of the real thing, 1 for a copy of that copy, and so on.
+pub data Pixel { image: Image, generation: Size }
+
 // The lit cells of the display.
-pub type Picture = Map<Point, Image>
+pub type Picture = Map<Point, Pixel>
 
 pub type Scene {
   pub readonly room: Frozen<Room>,
@@ -65,25 +68,33 @@ pub fn Scene.seen_at(self, place: Point) -> Image? {
   claim if @benches.any(bench => bench.has(place)) { result == :bench }
   claim place == @caretaker
     or @benches.any(bench => bench.has(place))
-    or result == @picture.get(place)
+    or result == @picture.get(place)?.image
 
   if place == @caretaker { return :caretaker }
   if bench_at(@benches, place) is not none { return :bench }
-  @picture.get(place)
+  @picture.get(place)?.image
+}
+
+// The generation of a copy of what's seen in this cell.
+fn Scene.generation_from(self, place: Point) -> Size {
+  if place != @caretaker and @picture.get(place) is some(pixel) { pixel.generation + 1 } else { 0 }
 }
 
 // What the camera is filming now, which the display shows next turn.
 pub fn Scene.next_picture(self) -> Picture {
   // **The copy is exact.**
   claim every cell: Point {
-    result.get(cell)
+    result.get(cell)?.image
       == if @room.tile_at(cell) is :display { @seen_at(@camera.source_of(cell)) } else { none }
   }
 
   var picture = Picture()
   for cell, tile in @room.tiles {
-    if tile is :display and @seen_at(@camera.source_of(cell)) is some(image) {
-      picture[cell] = image
+    if tile is not :display { continue }
+
+    source = @camera.source_of(cell)
+    if @seen_at(source) is some(image) {
+      picture[cell] = Pixel { image, generation: @generation_from(source) }
     }
   }
 

@@ -15,7 +15,7 @@ fn shown(scene: Scene) -> Text {
   for y in area.top..=area.bottom {
     var row = ""
     for x in area.left..=area.right {
-      row.add(match scene.picture.get(Point { x, y }) {
+      row.add(match scene.picture.get(Point { x, y })?.image {
         some(:bench) => "="
         some(:caretaker) => "@"
         none => "~"

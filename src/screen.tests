@@ -6,7 +6,7 @@ import ./app { App }
 import ./gallery { exhibits }
 import ./helpers { escapes }
 import ./looks { Look }
-import ./model { Cell, Detour, Model, RoomNumber, detour_keys }
+import ./model { Cell, Detour, Lit, Model, RoomNumber, detour_keys }
 import ./preview { Outcome }
 import ./view
 
@@ -43,8 +43,8 @@ fn expect_forecast(screen: Frame, model: Model) {
 // The glyphs are written out here, since they're all that a player without color has.
 fn drawn(glyph: Str, colors: Look) -> Look { Look { ..colors, glyph } }
 
-fn copy_look(shown: u8) -> Look {
-  drawn(if shown == '@' { "()" } else { "::" }, looks.blank)
+fn copy_look(lit: Lit) -> Look {
+  drawn(if lit.mark == '@' { "()" } else { "::" }, looks.copy_of(:bench, lit.hops))
 }
 
 fn bare_look(model: Model, cell: Cell, is_in_view: Bool) -> Look {
@@ -82,7 +82,7 @@ fn rail_look(model: Model, cell: Cell, ground: Look) -> Look {
   }
 }
 
-fn room_look(model: Model, next: Map<Cell, u8>, cell: Cell, is_in_view: Bool) -> Look {
+fn room_look(model: Model, next: Map<Cell, Lit>, cell: Cell, is_in_view: Bool) -> Look {
   if cell == model.her and model.outcome() is :falls { return drawn("><", looks.fallen) }
 
   if cell == model.trolley {
@@ -94,7 +94,7 @@ fn room_look(model: Model, next: Map<Cell, u8>, cell: Cell, is_in_view: Bool) ->
   if cell == model.her { return drawn("@@", looks.caretaker) }
 
   ground = match (model.picture.get(cell), next.has(cell)) {
-    (some(shown), true) => copy_look(shown)
+    (some(lit), true) => copy_look(lit)
     (some(_), false) => drawn("--", looks.fading)
     (none, true) => drawn("++", looks.arriving)
     (none, false) => bare_look(model, cell, is_in_view)
@@ -103,13 +103,13 @@ fn room_look(model: Model, next: Map<Cell, u8>, cell: Cell, is_in_view: Bool) ->
   if model.is_on(cell, "C+=") { rail_look(model, cell, ground) } else { ground }
 }
 
-fn next_look(model: Model, next: Map<Cell, u8>, cell: Cell) -> Look {
+fn next_look(model: Model, next: Map<Cell, Lit>, cell: Cell) -> Look {
   if cell == model.her {
     is_held = not model.is_on(cell, "~=") or (model.picture.has(cell) and next.has(cell))
     return if is_held { drawn("@@", looks.caretaker) } else { drawn("><", looks.fallen) }
   }
 
-  if next.get(cell) is some(shown) { copy_look(shown) } else { bare_look(model, cell, false) }
+  if next.get(cell) is some(lit) { copy_look(lit) } else { bare_look(model, cell, false) }
 }
 
 // What's on the screen below a caption and to its right, as a board's cells.
@@ -128,7 +128,6 @@ fn Board.under(screen: Frame, caption: Str) -> Board {
 fn Board.expect_at(self, cell: Cell, look: Look) {
   halves = @rows[cell.1][@left + cell.0 * 2..][..2]
   expect (cell, "{halves[0].0}{halves[1].0}") == (cell, look.glyph)
-  if look.glyph.ends_with(":") or look.glyph.ends_with(")") { return }
 
   style = Style { color: :numbered(look.ink), background: :numbered(look.paper) }
   expect (cell, halves[0].1, halves[1].1) == (cell, style, style)

@@ -2,6 +2,7 @@
 import ./board
 import ./gallery { exhibits }
 import ./helpers { escapes }
+import ./looks
 import ./plan { Plan }
 
 // Returns the text on the screen after these keys are typed, once the title page is closed.
@@ -146,7 +147,7 @@ test "on the way out of every room, the picture that's drawn as next is the one 
     rows = board.draw_next(scene).text().lines().map(row => row.char_list())
     next = helpers.played(scene, "{key}")
     for cell in scene.room.display_cells() {
-      expected = match (cell == scene.caretaker, next.picture.get(cell)) {
+      expected = match (cell == scene.caretaker, next.picture.get(cell)?.image) {
         (true, some(_)) => '@'
         (true, none) => '>'
         (false, some(:bench)) => ':'
@@ -236,4 +237,15 @@ test "once she has fallen, the next picture doesn't show her as held" {
   scene = helpers.played(helpers.filmed("a~~\n..@", (-1, 0)), "w")
   expect scene.status() is :fallen and scene.next_picture().has(scene.caretaker)
   expect board.draw_next(scene).text().contains("::><")
+}
+
+test "a copy's color counts the times that it was copied, wherever its source is" {
+  // She's on the display here, and a copy of her is still a first copy.
+  scene = helpers.played(helpers.filmed("@~~~E", (-1, 0)), "d")
+  first = looks.copy_of(:caretaker, 0)
+  expect board.draw_next(scene).runs()[0].has(first.run())
+
+  // The colors come round again after five copies.
+  colors = List.filled_by(6, generation => looks.copy_of(:bench, generation).paper)
+  expect Set.of(colors).size == 5 and colors[5] == colors[0]
 }
