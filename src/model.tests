@@ -26,6 +26,7 @@ pub data Model {
   clockwise_turns: Int = 0,
   picture: Map<Cell, Lit> = Map(),
   has_swivel: Bool,
+  turns_taken: Int = 0,
 }
 
 fn cells_marked(marks: Map<Cell, u8>, wanted: Str) -> List<Cell> {
@@ -85,7 +86,7 @@ pub fn Model.next_picture(self) -> Map<Cell, Lit> {
 pub fn Model.after(self, key: Char) -> Model? {
   if @outcome() is not :safe { return none }
 
-  var next = Model { ..self, picture: @next_picture() }
+  var next = Model { ..self, picture: @next_picture(), turns_taken: @turns_taken + 1 }
   is_allowed = match key {
     'w' => next.walk(0, -1)
     'a' => next.walk(-1, 0)
@@ -138,7 +139,7 @@ fn Model.walk(edit self, dx: Int, dy: Int) -> Bool {
 fn expect_alike(scene: Scene, model: Model) {
   expect (scene.caretaker.x, scene.caretaker.y) == model.her
   expect (scene.camera.trolley.x, scene.camera.trolley.y) == model.trolley
-  expect scene.is_holding == model.is_holding
+  expect scene.is_holding == model.is_holding and scene.turn == model.turns_taken
   for (x, y), _ in model.marks {
     expect scene.benches.any(bench => bench.has(Point { x, y })) == model.benches.has((x, y))
     shown: u8? = match scene.picture.get(Point { x, y })?.image {
