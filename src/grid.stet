@@ -22,7 +22,21 @@ pub table Direction.turned(self, spin: Spin) -> Direction {
   :left  | :counterclockwise => :down
 }
 
+// With y growing downward, a quarter turn clockwise takes (x, y) to (-y, x).
+claim every direction: Direction {
+  direction.turned(:clockwise).dx == -direction.dy
+    and direction.turned(:clockwise).dy == direction.dx
+    and direction.turned(:clockwise).turned(:counterclockwise) == direction
+}
+
 pub fn Point.step(self, direction: Direction) -> Point {
+  claim match direction {
+    :up => result.x == @x and result.y == @y - 1
+    :right => result.x == @x + 1 and result.y == @y
+    :down => result.x == @x and result.y == @y + 1
+    :left => result.x == @x - 1 and result.y == @y
+  }
+
   Point { x: @x + direction.dx, y: @y + direction.dy }
 }
 

@@ -113,12 +113,49 @@ pub fn Scene.after(self, action: Action) -> Scene? {
   claim if result is some(next) { next.picture == @next_picture() and next.turn == @turn + 1 }
   claim if result is some(next) { identical(next.room, @room) }
 
+  // A fall or an escape stops the room.
+  claim if @status() is not :standing { result is none }
+
   // While she's standing, she can always wait, and step onto any cell that has no wall or bench.
   claim if @status() is :standing and action is :wait { result is not none }
   claim if @status() is :standing
       and action is :walk(direction)
       and is_open(self, @caretaker.step(direction)) {
     result is some(next) and next.caretaker == @caretaker.step(direction)
+  }
+
+  // A step takes her just one cell, and nothing else moves her.
+  claim if result is some(next) {
+    next.caretaker
+      == if action is :walk(direction) { @caretaker.step(direction) } else { @caretaker }
+  }
+
+  // She can work the camera just when she's under its trolley, and it has a rail or a swivel.
+  claim if @status() is :standing and action is :grip {
+    (result is not none) == (@caretaker == @camera.trolley and @room.rail.size > 1)
+  }
+
+  claim if @status() is :standing and action is :turn(_) {
+    (result is not none) == (@caretaker == @camera.trolley and @room.has_swivel)
+  }
+
+  // She holds the trolley from when she takes it until she lets go, or leaves its rail.
+  claim if result is some(next) {
+    next.is_holding
+      == if action is :grip {
+        not @is_holding
+      } else {
+        @is_holding and @room.rail.has(next.caretaker)
+      }
+  }
+
+  // Only dragging and turning change the camera.
+  claim if result is some(next) {
+    match action {
+      :walk(direction) if next.is_holding => was_dragged(@camera, next.camera, direction)
+      :turn(spin) => next.camera == Camera { ..@camera, facing: @camera.facing.turned(spin) }
+      else => next.camera == @camera
+    }
   }
 
   // No bench is lost or broken. Each stays where it was, or slides whole the way that she walks.
@@ -165,6 +202,12 @@ spec fn is_open(scene: Scene, place: Point) -> Bool {
   scene.room.tile_at(place) is not :wall and every bench in scene.benches { not bench.has(place) }
 }
 
+spec fn was_dragged(from: Camera, to: Camera, direction: Direction) -> Bool {
+  to.trolley.x - from.trolley.x == direction.dx == to.aim.x - from.aim.x
+    and to.trolley.y - from.trolley.y == direction.dy == to.aim.y - from.aim.y
+    and to == Camera { ..from, aim: to.aim, trolley: to.trolley }
+}
+
 spec fn has_slid(from: Bench, to: Bench, direction: Direction) -> Bool {
   to.left - from.left == direction.dx == to.right - from.right
     and to.top - from.top == direction.dy == to.bottom - from.bottom
@@ -176,4 +219,18 @@ pub proof fn benches_are_apart_and_on_the_floor(scene: Scene, place: Point, i: S
 
   claim scene.room.tile_at(place) is :floor
   claim i == j or not scene.benches[j].has(place)
+}
+
+// What she sees of the camera's rules, cell by cell: the whole view moves just as far as the
+// trolley does, unless she turns it. Then it swings a quarter of the way round its middle.
+pub proof fn the_view_follows_the_trolley(scene: Scene, action: Action, cell: Point) {
+  claim if scene.after(action) is some(next) {
+    (was, now) = (scene.camera.source_of(cell), next.camera.source_of(cell))
+    (aim, from, to) = (scene.camera.aim, scene.camera.trolley, next.camera.trolley)
+    match action {
+      :turn(:clockwise) => now.x - aim.x == aim.y - was.y and now.y - aim.y == was.x - aim.x
+      :turn(:counterclockwise) => now.x - aim.x == was.y - aim.y and now.y - aim.y == aim.x - was.x
+      else => now.x - was.x == to.x - from.x and now.y - was.y == to.y - from.y
+    }
+  }
 }
