@@ -41,7 +41,7 @@ pub fn Point.step(self, direction: Direction) -> Point {
 }
 
 // A rectangle of cells, which includes all four of its edges.
-pub data Area { left: Int, top: Int, right: Int, bottom: Int }
+pub data Area { left: Int, top: Int, right: Int, bottom: Int } where left <= right and top <= bottom
 
 // The smallest area that has all of these places.
 pub fn Area.around(places: [Point]) -> Area? {
@@ -59,6 +59,11 @@ pub fn Area.middle(self) -> Point { Point { x: (@left + @right) / 2, y: (@top + 
 pub fn Area.overlaps(self, other: Area) -> Bool {
   claim every place: Point {
     if @has(place) and other.has(place) { result }
+  }
+
+  claim if result {
+    corner = Point { x: max(@left, other.left), y: max(@top, other.top) }
+    @has(corner) and other.has(corner)
   }
 
   @left <= other.right and other.left <= @right and @top <= other.bottom and other.top <= @bottom

@@ -158,11 +158,24 @@ pub fn Scene.after(self, action: Action) -> Scene? {
     }
   }
 
-  // No bench is lost or broken. Each stays where it was, or slides whole the way that she walks.
+  // No bench is lost or broken. One that she walks into slides whole the way that she walks, and
+  // the others stay where they were.
   claim if result is some(next) {
     next.benches.size == @benches.size and every i in 0..@benches.size {
-      next.benches[i] == @benches[i]
-        or (action is :walk(direction) and has_slid(@benches[i], next.benches[i], direction))
+      if action is :walk(direction) and @benches[i].has(next.caretaker) {
+        has_slid(@benches[i], next.benches[i], direction)
+      } else {
+        next.benches[i] == @benches[i]
+      }
+    }
+  }
+
+  // A push succeeds just when there's room for the bench.
+  claim if @status() is :standing and action is :walk(direction) {
+    every i in 0..@benches.size {
+      if @benches[i].has(@caretaker.step(direction)) {
+        (result is not none) == has_room(self, i, direction)
+      }
     }
   }
 
@@ -200,6 +213,19 @@ fn Scene.walk(edit self, direction: Direction) -> Bool {
 
 spec fn is_open(scene: Scene, place: Point) -> Bool {
   scene.room.tile_at(place) is not :wall and every bench in scene.benches { not bench.has(place) }
+}
+
+// Every cell that the bench would cover is floor, and has no other bench on it.
+spec fn has_room(scene: Scene, index: Int, direction: Direction) -> Bool {
+  0 <= index < scene.benches.size and every place: Point {
+    bench = scene.benches[index]
+    if bench.left <= place.x - direction.dx <= bench.right
+        and bench.top <= place.y - direction.dy <= bench.bottom {
+      scene.room.tile_at(place) is :floor and every other in 0..scene.benches.size {
+        other == index or not scene.benches[other].has(place)
+      }
+    }
+  }
 }
 
 spec fn was_dragged(from: Camera, to: Camera, direction: Direction) -> Bool {
