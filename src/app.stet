@@ -1,7 +1,13 @@
 // The state of the interface, and what the player can do to it.
-import ./attempt { Attempt }
+import ./attempt { Attempt, is_as_good }
 import ./gallery { Exhibit, exhibits }
 import ./scene { Action }
+
+pub table Award | mark: Str {
+  unearned      | "·"
+  escaped       | "✓"
+  in_par        | "★"
+}
 
 pub type App {
   // There's one for each room, so the player can leave a room and come back to it.
@@ -11,8 +17,29 @@ pub type App {
   // The help is also the title page.
   pub readonly shows_help: Bool = true,
 } where room < attempts.size == exhibits.size
+  claim every method { keeps_awards(old self, self) }
+  // A room keeps its state while she's in another, and her best changes only as she escapes from
+  // it.
+  claim every method {
+    every room in 0..@attempts.size {
+      (was, is_now) = ((old @attempts)[room], @attempts[room])
+      identical(is_now, was)
+        or (room == old @room == @room
+          and (is_now.best == was.best
+            or (is_now.now.status() is :escaped and is_now.best == is_now.now.turn)))
+    }
+  }
+
+// No tick or star is lost.
+pub spec fn keeps_awards(earlier: App, later: App) -> Bool {
+  every room in 0..later.attempts.size {
+    is_as_good(later.attempts[room].best, earlier.attempts[room].best)
+  }
+}
 
 pub fn App.new() -> App {
+  claim every attempt in result.attempts { attempt.best is none and attempt.now.turn == 0 }
+
   App { attempts: exhibits.map(exhibit => Attempt.new(exhibit.plan.opening_scene())) }
 }
 
@@ -20,7 +47,24 @@ pub fn App.exhibit(self) -> read Exhibit { exhibits[@room] }
 
 pub fn App.attempt(self) -> read Attempt { @attempts[@room] }
 
-pub fn App.act(edit self, action: Action) { @attempts[@room].act(action) }
+pub fn App.award(self, room: Size) -> Award {
+  require room < @attempts.size
+
+  claim (result is :unearned) == (@attempts[room].best is none)
+  claim (result is :in_par) == is_as_good(@attempts[room].best, exhibits[room].par)
+
+  best = @attempts[room].best else return :unearned
+  if best <= exhibits[room].par { :in_par } else { :escaped }
+}
+
+pub fn App.act(edit self, action: Action) {
+  // An escape earns a tick, or a star if it's within par.
+  claim if (old @attempts)[@room].now.after(action) is some(next) and next.status() is :escaped {
+    @award(@room) is :in_par or (@award(@room) is :escaped and next.turn > exhibits[@room].par)
+  }
+
+  @attempts[@room].act(action)
+}
 
 pub fn App.undo(edit self) { @attempts[@room].undo() }
 
@@ -30,7 +74,11 @@ pub fn App.toggle_hint(edit self) { @shows_hint = not @shows_hint }
 
 pub fn App.toggle_help(edit self) { @shows_help = not @shows_help }
 
-pub fn App.is_finished(self) -> Bool { @attempts.all(attempt => attempt.best is not none) }
+pub fn App.is_finished(self) -> Bool {
+  claim result == every room in 0..@attempts.size { @award(room) is not :unearned }
+
+  @attempts.all(attempt => attempt.best is not none)
+}
 
 // Any room can be visited, and the last one is next to the first.
 pub fn App.change_room(edit self, by: Int) {
@@ -45,4 +93,12 @@ pub fn App.go_on(edit self) {
   for ahead in 1..@attempts.size {
     if @attempts[(@room + ahead) % @attempts.size].best is none { return @change_room(ahead) }
   }
+}
+
+// What `keeps_awards` means for the marks that she sees.
+pub proof fn a_mark_only_improves(earlier: App, later: App, room: Size) {
+  require keeps_awards(earlier, later), room < exhibits.size
+
+  claim if earlier.award(room) is :in_par { later.award(room) is :in_par }
+  claim if earlier.award(room) is :escaped { later.award(room) is not :unearned }
 }

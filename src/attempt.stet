@@ -8,8 +8,21 @@ pub type Attempt {
   // The fewest turns that she has escaped in, which undo doesn't take away.
   pub readonly best: Int? = none,
 }
+  claim every method { identical(@opening, old @opening) }
+  // The best escape is never lost, and only changes to the turns of an escape that she's just made.
+  claim every method { is_as_good(@best, old @best) }
+  claim every method {
+    @best == old @best or (@now.status() is :escaped and @best == @now.turn)
+  }
+
+pub spec fn is_as_good(best: Int?, earlier: Int?) -> Bool {
+  if earlier is some(to_match) { best is some(turns) and turns <= to_match } else { true }
+}
 
 pub fn Attempt.new(take opening: Scene) -> Attempt {
+  claim identical(result.opening, opening) and identical(result.now, opening)
+  claim result.best is none and result.past.is_empty()
+
   first = Frozen.of(opening)
   Attempt { opening: first, now: first }
 }
@@ -22,6 +35,13 @@ pub fn Attempt.act(edit self, action: Action) {
     identical(self, old self)
   }
 
+  // Every escape counts, and nothing else does.
+  claim if (old @now).after(action) is some(next) and next.status() is :escaped {
+    is_as_good(@best, next.turn)
+  } else {
+    @best == old @best
+  }
+
   next = @now.after(action) else return
   if next.status() is :escaped { @best = min(next.turn, @best else next.turn) }
   @past.push(replace(edit @now, Frozen.of(next)))
@@ -29,6 +49,7 @@ pub fn Attempt.act(edit self, action: Action) {
 
 // A restart can be undone like a move.
 pub fn Attempt.restart(edit self) {
+  claim @best == old @best
   claim if old @now.turn == 0 {
     identical(self, old self)
   } else {
@@ -40,6 +61,7 @@ pub fn Attempt.restart(edit self) {
 
 pub fn Attempt.undo(edit self) {
   // **No mistake is final.**
+  claim @best == old @best
   claim if (old @past).is_empty() {
     identical(self, old self)
   } else {

@@ -20,8 +20,6 @@ const legend_row = 22
 const keys_row = 23
 const board_gap = 2
 
-const star = "★"
-
 const legend: List<(Look, Text)> = [
   (looks.bench, "bench"),
   (looks.trolley(:up), "trolley"),
@@ -73,7 +71,7 @@ fn title(app: App) -> List<Run> {
   for room, attempt in app.attempts {
     tone: Tone = if attempt.best is none { :quiet } else { :good }
     runs.push(Run {
-      text: mark(app, room),
+      text: app.award(room).mark,
       style: Style { ..tone.style(), reverse: room == app.room },
     })
 
@@ -81,11 +79,6 @@ fn title(app: App) -> List<Run> {
   }
 
   runs + [Tone.plain.run("Turn {app.attempt().now.turn}, par {app.exhibit().par}".pad_start(28))]
-}
-
-fn mark(app: App, room: Size) -> Text {
-  best = app.attempts[room].best else return "·"
-  if best <= exhibits[room].par { star } else { "✓" }
 }
 
 fn message(app: App) -> (Text, Tone) {
@@ -101,7 +94,7 @@ fn message(app: App) -> (Text, Tone) {
 }
 
 fn ending(app: App) -> Text {
-  stars = List.filled_by(exhibits.size, room => mark(app, room)).count(shown => shown == star)
+  stars = List.filled_by(exhibits.size, room => app.award(room)).count(award => award is :in_par)
   """
     The last door opens on the morning. You've escaped from the whole gallery!
     {stars} of its {exhibits.size} rooms were in par. Press n or p to look round again.

@@ -46,6 +46,8 @@ pub fn Scene.new(
   require every i in 0..benches.size { furniture.fits(room, benches, i, benches[i]) }
   require room.rail.has(camera.trolley)
 
+  claim result.turn == 0 and result.status() is :standing and result.picture.is_empty()
+
   Scene { room: Frozen.of(room), caretaker, benches, camera }
 }
 

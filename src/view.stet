@@ -1,7 +1,7 @@
 // What the screen shows, and what each key does.
 import extra/term_ui as ui
 import extra/tui { Key }
-import ./app { App }
+import ./app { App, keeps_awards }
 import ./help
 import ./page
 import ./scene { Action }
@@ -23,6 +23,9 @@ const action_keys: List<(Key, Action)> = [
 
 // This runs again after every key, so the state changes only inside a handler.
 pub fn show(edit app: App) {
+  // No key takes away a tick or a star.
+  claim keeps_awards(old app, app)
+
   if ui.is_pressed(:char('q')) { ui.quit() }
 
   ui.with_size((columns, rows) => {
