@@ -45,7 +45,20 @@ fn draw_area(area: Area, look_at: fn(Point) -> Look) -> Frame {
   frame
 }
 
+// A cell's right half says what will become of it, since the rail may cover its left.
+spec fn ends_in(look: Look, mark: u8) -> Bool { look.glyph.bytes.last() == mark }
+
 fn look_now(scene: Scene, next: Picture, place: Point, is_filmed: Bool) -> Look {
+  proved require next == scene.next_picture()
+
+  // **The preview never lies,** on any cell that she or the trolley doesn't hide.
+  claim if place != scene.caretaker and place != scene.camera.trolley {
+    (is_lit, will_be_lit) = (scene.picture.has(place), next.has(place))
+    ends_in(result, '+') == (will_be_lit and not is_lit)
+      and ends_in(result, '-') == (is_lit and not will_be_lit)
+      and (ends_in(result, ':') or ends_in(result, ')')) == (is_lit and will_be_lit)
+  }
+
   if place == scene.caretaker { return caretaker_look(scene) }
 
   if place == scene.camera.trolley { return looks.trolley(scene.camera.facing) }
@@ -74,6 +87,20 @@ fn caretaker_look(scene: Scene) -> Look {
 }
 
 fn look_next(scene: Scene, next: Picture, place: Point) -> Look {
+  proved require next == scene.next_picture()
+
+  // It shows the picture that a wait would bring, and whether she'd still be standing.
+  claim if scene.after(:wait) is some(later) {
+    if place == scene.caretaker {
+      result.glyph == if later.status() is :fallen { "><" } else { "@@" }
+    } else {
+      (result.glyph == "::") == (later.picture.get(place)?.image == :bench)
+        and (result.glyph == "()") == (later.picture.get(place)?.image == :caretaker)
+    }
+  }
+
+  claim if place == scene.caretaker and scene.status() is :fallen { result.glyph == "><" }
+
   if place == scene.caretaker {
     // A cell that lights up after she has dropped through it is too late to hold her.
     is_dropped =

@@ -140,17 +140,39 @@ table wording(outcome: Outcome) -> (Str, Tone) {
 
 // What each step, or staying put, would do to her.
 fn outcomes(scene: Scene) -> List<Run> {
-  var runs = List<Run>()
-  for direction in [Direction.left, :up, :down, :right] {
-    runs.append(labeled(direction.arrow, preview.outcome_of(scene, :walk(direction))))
-  }
+  // **The preview never lies.** Each label is followed by the word for its own move.
+  claim result.size == 10
+  claim result[0].text == "  ← " and says(result[1], preview.outcome_of(scene, :walk(:left)))
+  claim result[2].text == "  ↑ " and says(result[3], preview.outcome_of(scene, :walk(:up)))
+  claim result[4].text == "  ↓ " and says(result[5], preview.outcome_of(scene, :walk(:down)))
+  claim result[6].text == "  → " and says(result[7], preview.outcome_of(scene, :walk(:right)))
+  claim result[8].text == "  stay " and says(result[9], preview.outcome_of(scene, :wait))
 
   // Working the camera leaves her where she is, so it has the same outcome as a wait.
-  runs + labeled("stay", preview.outcome_of(scene, :wait))
+  step_forecast(scene, :left)
+    + step_forecast(scene, :up)
+    + step_forecast(scene, :down)
+    + step_forecast(scene, :right)
+    + labeled("stay", preview.outcome_of(scene, :wait))
+}
+
+spec fn says(run: Run, outcome: Outcome) -> Bool {
+  match outcome {
+    :blocked => run.text == "blocked"
+    :safe => run.text == "safe   "
+    :falls => run.text == "FALL   "
+    :escapes => run.text == "EXIT   "
+  }
+}
+
+fn step_forecast(scene: Scene, direction: Direction) -> List<Run> {
+  labeled(direction.arrow, preview.outcome_of(scene, :walk(direction)))
 }
 
 // It's padded so that the row holds still as the outcomes change.
 fn labeled(label: Str, outcome: Outcome) -> List<Run> {
+  claim result.size == 2 and says(result[1], outcome)
+
   (word, tone) = wording(outcome)
   [Tone.plain.run("  {label} "), tone.run(word.pad_end(7))]
 }
