@@ -22,7 +22,7 @@ test "q quits, and the terminal is put back" {
 test "Ctrl-C isn't a success" {
   run_as_written()
   Stdin.after(1s, "\x03")
-  expect main() == 130
+  expect main() == 130 and Terminal.mode is :normal
 }
 
 test "the terminal is put back after SIGTERM" {
@@ -35,4 +35,9 @@ test "the terminal is put back after SIGTERM" {
 test "it says so if there's no terminal" {
   Terminal.attached = false
   expect main() == 1 and Log.lines.any(line => line.contains("can't use the terminal"))
+}
+
+test "it takes no arguments" {
+  Env.arguments = ["--room"]
+  expect main() == 2 and Terminal.mode is :normal
 }

@@ -151,7 +151,16 @@ fn expect_boards(screen: Frame, model: Model) {
   }
 }
 
+// A key for the camera is offered just when it would work.
+fn expect_camera_keys(screen: Frame, model: Model) {
+  (text, can_grip) = (screen.text(), model.after('g') is not none)
+  expect text.contains("g take hold") == (can_grip and not model.is_holding)
+  expect text.contains("g let go") == (can_grip and model.is_holding)
+  expect text.contains("t turn the view") == (model.after('t') is not none)
+}
+
 fn expect_shows(screen: Frame, model: Model) {
+  expect_camera_keys(screen, model)
   expect_forecast(screen, model)
   expect_boards(screen, model)
 }

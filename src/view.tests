@@ -249,3 +249,39 @@ test "a copy's color counts the times that it was copied, wherever its source is
   colors = List.filled_by(6, generation => looks.copy_of(:bench, generation).paper)
   expect Set.of(colors).size == 5 and colors[5] == colors[0]
 }
+
+test "a terminal that's too small takes no key but quit" {
+  var app = App.new(), session = ui.Session.new(each((79, 24), (80, 23)))
+  app.toggle_help()
+  app.act(:wait)
+  before = copy app
+  session.send_keys(each(" ", "u", "r", "n", "p", "h", "?"))
+  _ = render(edit session, edit app)
+  expect app == before and not session.has_quit()
+  session.send_keys("q")
+  _ = render(edit session, edit app)
+  expect session.has_quit()
+}
+
+test "a larger terminal has the whole page in its middle" {
+  var app = App.new(), session = ui.Session.new((100, 30))
+  session.send_keys("\rwaww")
+  large = render(edit session, edit app)
+  for row, line in screen_after("waww").lines() {
+    expect large.lines()[row + 3] == if line.is_empty() { "" } else { " ".repeat(10) + line }
+  }
+}
+
+test "each arrow walks as its letter does" {
+  (arrow, letter) = each(("\x1b[A", "w"), ("\x1b[D", "a"), ("\x1b[B", "s"), ("\x1b[C", "d"))
+  expect screen_after("w{arrow}") == screen_after("w{letter}")
+}
+
+test "Escape closes the help" { expect screen_after("w?\x1b") == screen_after("w") }
+
+test "the legends explain the glyphs that the room uses" {
+  expect screen_after("")
+    .contains("== bench C↑ trolley ·  view :: copy ++ coming -- going ░░ dark [] exit")
+  expect screen_after("?").contains("++ lit next turn, so safe")
+  expect screen_after("?").contains("-- dark next turn, so not safe")
+}
