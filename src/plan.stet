@@ -31,7 +31,7 @@ pub fn Plan.opening_scene(self) -> Scene {
 
   rail = Set.of("C+=".bytes.flat_map(mark => places_of(marks, mark)))
   room = Room { tiles, width: rows[0].size, height: rows.size, rail, has_swivel: @has_swivel }
-  benches = "abc".bytes.filter_map(letter => Area.around(places_of(marks, letter)))
+  benches = "abc".bytes.filter_map(letter => bench_over(places_of(marks, letter)))
   middle = room.display_area().middle()
   aim = Point { x: middle.x + @shift.0, y: middle.y + @shift.1 }
   camera = Camera { middle, aim, trolley: only_place_of(marks, 'C'), lens: @lens }
@@ -40,6 +40,13 @@ pub fn Plan.opening_scene(self) -> Scene {
 
 fn require_width(row: Str, width: Size) {
   if row.size != width { panic("a plan's rows differ in length") }
+}
+
+fn bench_over(places: [Point]) -> Area? {
+  bench = try Area.around(places)
+  cells = (bench.right - bench.left + 1) * (bench.bottom - bench.top + 1)
+  if places.size != cells { panic("a plan has a bench that isn't a rectangle") }
+  bench
 }
 
 fn tile_under(mark: u8) -> Tile {
