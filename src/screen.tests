@@ -1,7 +1,7 @@
 // A player has only the screen. These tests type into the view, and after every key they compare
 // what it shows with what the plain model says will happen.
 import extra/term_ui as ui
-import extra/tui { Frame, Style }
+import extra/tui { Frame, Run, Style }
 import ./app { App }
 import ./gallery { exhibits }
 import ./helpers { escapes }
@@ -115,12 +115,15 @@ fn next_look(model: Model, next: Map<Cell, Lit>, cell: Cell) -> Look {
 // What's on the screen below a caption and to its right, as a board's cells.
 type Board { rows: List<List<(Char, Style)>>, left: Int }
 
+fn cells_of(runs: [Run]) -> List<(Char, Style)> {
+  runs.flat_map(run => run.text.char_list().map(char => (char, run.style)))
+}
+
 fn Board.under(screen: Frame, caption: Str) -> Board {
   lines = screen.text().lines().map(line => copy line)
   row = lines.find_where(line => line.contains(caption)) else panic("{caption} isn't shown")
   Board {
-    rows: screen.runs()[row + 1..]
-      .map(runs => runs.flat_map(run => run.text.char_list().map(char => (char, run.style)))),
+    rows: screen.runs()[row + 1..].map(runs => cells_of(runs)),
     left: lines[row].cut_text(caption).0.char_count(),
   }
 }
@@ -131,6 +134,7 @@ fn Board.expect_at(self, cell: Cell, look: Look) {
 
   style = Style { color: :numbered(look.ink), background: :numbered(look.paper) }
   expect (cell, halves[0].1, halves[1].1) == (cell, style, style)
+  expect look.ink != look.paper or look.glyph == "  " or look.glyph == "██"
 }
 
 fn expect_boards(screen: Frame, model: Model) {
@@ -259,6 +263,10 @@ fn expect_evening(screen: Frame, evening: Evening) {
   expect text.lines()[0].words().list().join(" ")
     == "{evening.room + 1}. {exhibit.title} {marks} Turn {now.turns_taken}, par {exhibit.par}"
   expect text.contains(evening.message())
+
+  // Her own room's mark is the highlighted one.
+  title = cells_of(screen.runs()[0]).filter(cell => cell.0 is '·' | '✓' | '★')
+  expect title.map(cell => cell.1.reverse) == List.filled_by(10, room => room == evening.room)
   expect_shows(screen, now)
 }
 
@@ -307,4 +315,15 @@ test "the gallery ends only once every room has been escaped, whichever is left 
   }
 
   spend_evening(bursts + ["n".repeat((last + 1) % 10), "\r", " {escapes[last]}", "\r", "u", "n"])
+}
+
+test "Enter skips a room that she has escaped from, even if she has restarted it since" {
+  spend_evening(["\rn", escapes[1], "r", "p", escapes[0], "\r"])
+}
+
+test "a fall is forecast in red, and a safe move in green" {
+  var player = Player.new()
+  runs = player.press("\rwwwdd").runs().flat_map(row => copy row)
+  expect runs.first_where(run => run.text.starts_with("FALL"))?.style.color == :numbered(203)
+  expect runs.first_where(run => run.text.starts_with("safe"))?.style.color == :numbered(120)
 }
