@@ -23,5 +23,6 @@
 - A fall stops the room until she undoes it or restarts. It isn't prevented, and undo has no limit.
 - Every room is open from the start, and keeps its state while she's in another. Nothing is saved between runs.
 - An escape earns ✓, or ★ if it's within par, which is the shortest known route. Undo doesn't take that away.
-- A copy's color says how many times it's been copied on the way to its cell, and has no effect on play.
+- A copy's color says how many times it's been copied on the way to its cell, and has no effect on play. There are five colors, which repeat, so a frozen picture keeps changing color.
+- In the room, she and the trolley hide the cells that they're on. The next picture shows those, and after a fall it shows her as fallen, even if her cell was about to light up.
 - In a terminal that's too small for the preview, the game takes no key but quit.

@@ -25,16 +25,35 @@ To try it, press Enter and type `waww` and a space. The bench is now in the view
 
 ## What's proved
 These hold for any room, and any move that finishes without a panic.
+
+**The rules**
 - Each display cell shows exactly what was in its source cell the turn before, and nothing else is ever lit. No two cells have the same source.
 - The next picture is the same whatever you do. A move is forecast as a fall exactly when it is one, and a move that's forecast as safe ends on the floor or on a cell of that picture.
-- You've fallen exactly when you're on a dark cell of the display. Until you fall or escape, you can always wait, or step onto a cell with no wall or bench.
+- You've fallen exactly when you're on a dark cell of the display. Until you fall or escape, you can always wait, or step onto a cell with no wall or bench. After that, no move is taken.
+- A step takes you one cell. Waiting and working the camera leave you where you are.
 - You're never in a wall or a bench. Benches stay whole, apart and on the floor, and the trolley stays on its rail.
-- Undo brings back exactly the scene before the last move or restart.
+- A push succeeds exactly when every cell that the bench would cover is floor with no other bench. Only the bench that you walk into moves, by one cell, the way you walk.
+- You can take hold of the trolley exactly when you're under it and it has a rail, and turn it exactly when you're under it and it swivels. You hold it until you let go or leave the rail.
+- Only dragging and turning change the camera. A drag moves the whole view just as far as the trolley, and a turn swings it a quarter of the way round its middle.
+
+**Your progress**
+- Undo brings back exactly the scene before the last move or restart, and a restart brings back the opening.
+- Every escape earns ✓, or ★ if it's within par, and nothing else earns either. No key takes one away, or turns a ★ into a ✓.
+- A room doesn't change while you're in another.
+
+**The screen**
+- The forecast line has each label followed by the word for that move's own outcome.
+- In the room, a cell's glyph ends in `+` exactly when it's about to light up, in `-` when it's about to go dark, and in `:` or `)` when it stays lit. That covers cells under the rail, but not the ones that you and the trolley hide.
+- The next picture has `::` and `()` exactly where those copies will be, apart from your own cell. That has `><` exactly when waiting would drop you, for as long as you can move, and always after a fall.
+
+**Where the proofs stop.** The proofs of the screen end at the words and glyphs that are chosen, and don't follow them to their places on the page. The proofs of your progress don't say which key calls which action. All of them take a room as it was built, and trust two one-line definitions, of a place's tile and of the cells that a bench covers.
 
 ## What's only tested
-- Every room can be escaped in its par, and none by just walking and waiting.
-- When a push succeeds, and how dragging and turning move the view. Random play in every room is compared with a separate, plain model of the rules.
-- The keys and all of the drawing, including that the preview on the screen is the picture that comes.
-- Starting, quitting, and putting the terminal back.
+- That the screen shows all of this, in the right places. The tests type into the game and compare the screen with a separate, plain model of the rules: the forecast, every cell of the room and of the next picture with its colors, the dotted view and the camera's keys. They do that after every key of each room's way out, and of random detours from it.
+- What each key does. Random undos, restarts, escapes, hints and changes of room are compared with a model too, along with the marks, the count of turns and the ending.
+- That a copy's color counts the times that it was copied.
+- That each room is built as it's drawn and can be escaped in its par, and none by just walking and waiting. Nothing checks that a par can't be beaten.
+- Small and large terminals, starting, quitting, and putting the terminal back.
 
-The rooms are drawings in src/gallery.stet. Each is checked at run time, as the game starts.
+## What's checked at run time
+The rooms are drawings in src/gallery.stet. As the game starts, it stops if one has rows of different lengths, an unknown mark, no display, a bench that isn't a rectangle, or not exactly one caretaker and one trolley. Arithmetic that isn't proved to fit is checked as it runs.
