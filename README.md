@@ -37,7 +37,7 @@ These hold for any room, and any move that finishes without a panic.
 - Only dragging and turning change the camera. A drag moves the whole view just as far as the trolley, and a turn swings it a quarter of the way round its middle.
 
 **Your progress**
-- Undo brings back exactly the scene before the last move or restart, and a restart brings back the opening.
+- Undo brings back exactly the scene before the last move or restart, and a restart after any move brings back the opening.
 - Every escape earns ✓, or ★ if it's within par, and nothing else earns either. No key takes one away, or turns a ★ into a ✓.
 - A room doesn't change while you're in another.
 
@@ -46,7 +46,7 @@ These hold for any room, and any move that finishes without a panic.
 - In the room, a cell's glyph ends in `+` exactly when it's about to light up, in `-` when it's about to go dark, and in `:` or `)` when it stays lit. That covers cells under the rail, but not the ones that you and the trolley hide.
 - The next picture has `::` and `()` exactly where those copies will be, apart from your own cell. That has `><` exactly when waiting would drop you, for as long as you can move, and always after a fall.
 
-**Where the proofs stop.** The proofs of the screen end at the words and glyphs that are chosen, and don't follow them to their places on the page. The proofs of your progress don't say which key calls which action. All of them take a room as it was built, and trust two one-line definitions, of a place's tile and of the cells that a bench covers.
+**Where the proofs stop.** The proofs of the screen end at the words and glyphs that are chosen, and don't follow them to their places on the page. The proofs of your progress don't say which key calls which action. All of them take a room as it was built, and trust a few one-line definitions, such as a place's tile and the cells that a bench covers.
 
 ## What's only tested
 - That the screen shows all of this, in the right places. The tests type into the game and compare the screen with a separate, plain model of the rules: the forecast, every cell of the room and of the next picture with its colors, the dotted view and the camera's keys. They do that after every key of each room's way out, and of random detours from it.
