@@ -1,5 +1,6 @@
 // A player has only the screen. These tests type into the view, and after every key they compare
 // what it shows with what the plain model says will happen.
+import colors { ColorSupport }
 import extra/term_ui as ui
 import extra/tui { Frame, Run, Style }
 import ./app { App }
@@ -326,4 +327,19 @@ test "a fall is forecast in red, and a safe move in green" {
   runs = player.press("\rwwwdd").runs().flat_map(row => copy row)
   expect runs.first_where(run => run.text.starts_with("FALL"))?.style.color == :numbered(203)
   expect runs.first_where(run => run.text.starts_with("safe"))?.style.color == :numbered(120)
+}
+
+// The screen as it comes out on a terminal that has only these colors.
+fn on_terminal(screen: Frame, palette: ColorSupport) -> Frame {
+  var display = tui.Display.new(tui.Modes { palette }), terminal = tui.Pane.new(80, 24, 0)
+  _ = terminal.push(display.draw(screen))
+  terminal.frame(0)
+}
+
+test "in 16 colors, a wall isn't the color of the floor" {
+  var player = Player.new()
+  room = Board.under(on_terminal(player.press("\r"), :ansi16), "NOW")
+  (wall, floor) = (room.rows[1][room.left], room.rows[1][room.left + 2])
+  expect wall.0 == '█' and floor.0 == ' '
+  expect wall.1.color != floor.1.background
 }
