@@ -2,7 +2,7 @@
 // what it shows with what the plain model says will happen.
 import colors { ColorSupport }
 import extra/term_ui as ui
-import extra/tui { Frame, Run, Style }
+import extra/tui { Color, Frame, Run, Style }
 import ./app { App }
 import ./gallery { exhibits }
 import ./helpers { escapes }
@@ -342,4 +342,41 @@ test "in 16 colors, a wall isn't the color of the floor" {
   (wall, floor) = (room.rows[1][room.left], room.rows[1][room.left + 2])
   expect wall.0 == '█' and floor.0 == ' '
   expect wall.1.color != floor.1.background
+}
+
+// The one color that fills a cell, if the eye can make out no shape in it.
+fn solid_color(char: Char, style: Style) -> Color? {
+  color: Color = if style.color is :usual { :white } else { style.color }
+  background: Color = if style.background is :usual { :black } else { style.background }
+  (ink, paper) = if style.reverse { (background, color) } else { (color, background) }
+  if char == '█' { ink } else if char == ' ' or ink == paper { paper } else { none }
+}
+
+// Every character has to show against its background, and no wall may look like an empty space.
+fn expect_legible(screen: Frame) {
+  for palette in [ColorSupport.no_color, :ansi16, :ansi256, :true_color] {
+    var walls = List<Color>(), spaces = List<Color>()
+    for runs in on_terminal(screen, palette).runs() {
+      for (char, style) in cells_of(runs) {
+        color = solid_color(char, style) else continue
+        expect (palette, char) is (_, '█' | ' ')
+        if char == '█' { walls.push_unique(color) } else { spaces.push_unique(color) }
+      }
+    }
+
+    expect (palette, walls.filter(color => spaces.has(color))) == (palette, [])
+  }
+}
+
+test "the help and the way out of every room can be read on any terminal" {
+  var player = Player.new()
+  room = each(0..exhibits.size)
+  expect_legible(player.press(""))
+  expect_legible(player.press("\r" + "n".repeat(room) + "h"))
+  for key in escapes[room].chars { expect_legible(player.press("{key}")) }
+}
+
+test "any detour can be read on any terminal" (room: RoomNumber, from: u8, detour: Detour) {
+  var player = Player.new()
+  expect_legible(player.press("\r" + "n".repeat(room) + detour_keys(room, from, detour)))
 }
