@@ -5,7 +5,7 @@ A terminal puzzle in ten rooms. You're the caretaker, locked in a video art gall
     stet build
     tmp/main
 
-It needs a UTF-8 terminal of at least 80 by 24. It's best in 256 colors, but can be played in none.
+It needs a UTF-8 terminal of at least 80 by 24. It's best in 256 colors, but can be played in 16 or in none.
 
 ## Playing
 The room is on the left, and the next picture is on the right. In the room, `++` is about to light up and `--` is about to go dark. In the next picture, you're `@@` if you'd be held where you stand, and `><` if you'd fall. The line below them says what each move would do.
@@ -53,6 +53,7 @@ These hold for any room, and any move that finishes without a panic.
 - What each key does. Random undos, restarts, escapes, hints and changes of room are compared with a model too, along with the marks, the count of turns and the ending.
 - That a copy's color counts the times that it was copied.
 - That each room is built as it's drawn and can be escaped in its par, and none by just walking and waiting. Nothing checks that a par can't be beaten.
+- That every character and wall can be seen, in 256 colors, in 16 and in none.
 - Small and large terminals, starting, quitting, and putting the terminal back.
 
 ## What's checked at run time

@@ -10,7 +10,9 @@ const backdrop: u8 = 233
 const rail_ink: u8 = 213
 
 pub const blank = Look { glyph: "  ", ink: backdrop, paper: backdrop }
-pub const wall = Look { glyph: "██", ink: 244, paper: 244 }
+
+// In 16 colors, any darker gray would be the same as the floor's.
+pub const wall = Look { glyph: "██", ink: 248, paper: 248 }
 pub const filmed_wall = Look { glyph: "▓▓", ink: 67, paper: 24 }
 pub const floor = Look { glyph: "  ", ink: 180, paper: 238 }
 pub const filmed_floor = Look { glyph: "· ", ink: 117, paper: 24 }
