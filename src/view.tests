@@ -285,3 +285,7 @@ test "the legends explain the glyphs that the room uses" {
   expect screen_after("?").contains("++ lit next turn, so safe")
   expect screen_after("?").contains("-- dark next turn, so not safe")
 }
+
+test "Backspace undoes on a terminal that sends it as Ctrl-H" {
+  expect screen_after("wwwddd\x08") == screen_after("wwwdd")
+}
