@@ -289,3 +289,22 @@ test "the legends explain the glyphs that the room uses" {
 test "Backspace undoes on a terminal that sends it as Ctrl-H" {
   expect screen_after("wwwddd\x08") == screen_after("wwwdd")
 }
+
+test "a key works like its letter in each form that terminals send it" {
+  (sent, letter) = each(
+    ("\x1b[A", "w"),
+    ("\x1bOA", "w"),
+    ("\x1b[D", "a"),
+    ("\x1bOD", "a"),
+    ("\x1b[B", "s"),
+    ("\x1bOB", "s"),
+    ("\x1b[C", "d"),
+    ("\x1bOC", "d"),
+    ("\x7f", "u"),
+    ("\x08", "u"),
+  )
+
+  // She's standing, fallen, out, holding the trolley, or reading the help.
+  before = each("w", "wwwddd", escapes[0], "naaaaag", "w?")
+  expect screen_after("{before}{sent}") == screen_after("{before}{letter}")
+}
