@@ -59,10 +59,15 @@ fn handle_room_keys(edit app: App) {
     if ui.is_pressed(key) { app.act(action) }
   }
 
-  if ui.is_pressed(:char('u')) or ui.is_pressed(:backspace) { app.undo() }
+  if ui.is_pressed(:char('u')) or is_backspace_pressed() { app.undo() }
   if ui.is_pressed(:char('r')) { app.restart() }
   if ui.is_pressed(:char('h')) { app.toggle_hint() }
   if ui.is_pressed(:char('n')) { app.change_room(1) }
   if ui.is_pressed(:char('p')) { app.change_room(-1) }
   if ui.is_pressed(:enter) { app.go_on() }
+}
+
+// Some terminals send Backspace as Ctrl-H.
+fn is_backspace_pressed() -> Bool {
+  ui.is_pressed(:backspace) or ui.is_pressed(:char('h'), mods: :ctrl)
 }
