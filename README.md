@@ -37,6 +37,7 @@ These hold for any room, and any move that finishes without a panic.
 - Only dragging and turning change the camera. A drag moves the whole view just as far as the trolley, and a turn swings it a quarter of the way round its middle.
 
 **Your progress**
+- A move leads to just the scene that was forecast, and one that's blocked changes nothing.
 - Undo brings back exactly the scene before the last move or restart, and a restart after any move brings back the opening.
 - Every escape earns ✓, or ★ if it's within par, and nothing else earns either. No key takes one away, or turns a ★ into a ✓.
 - A room doesn't change while you're in another.

@@ -58,6 +58,13 @@ pub fn App.award(self, room: Size) -> Award {
 }
 
 pub fn App.act(edit self, action: Action) {
+  // **The preview never lies.** She makes just the move that was forecast, and it can be undone.
+  claim if (old @attempts)[@room].now.after(action) is some(next) {
+    identical(@attempt().now, next) and @attempt().follows((old @attempts)[@room])
+  } else {
+    identical(self, old self)
+  }
+
   // An escape earns a tick, or a star if it's within par.
   claim if (old @attempts)[@room].now.after(action) is some(next) and next.status() is :escaped {
     @award(@room) is :in_par or (@award(@room) is :escaped and next.turn > exhibits[@room].par)
@@ -66,9 +73,26 @@ pub fn App.act(edit self, action: Action) {
   @attempts[@room].act(action)
 }
 
-pub fn App.undo(edit self) { @attempts[@room].undo() }
+pub fn App.undo(edit self) {
+  // **No mistake is final.**
+  claim if (old @attempts)[@room].has_past() {
+    (old @attempts)[@room].follows(@attempt())
+  } else {
+    identical(self, old self)
+  }
 
-pub fn App.restart(edit self) { @attempts[@room].restart() }
+  @attempts[@room].undo()
+}
+
+pub fn App.restart(edit self) {
+  claim if (old @attempts)[@room].now.turn == 0 {
+    identical(self, old self)
+  } else {
+    identical(@attempt().now, @attempt().opening) and @attempt().follows((old @attempts)[@room])
+  }
+
+  @attempts[@room].restart()
+}
 
 pub fn App.toggle_hint(edit self) { @shows_hint = not @shows_hint }
 

@@ -19,6 +19,13 @@ pub spec fn is_as_good(best: Int?, earlier: Int?) -> Bool {
   if earlier is some(to_match) { best is some(turns) and turns <= to_match } else { true }
 }
 
+pub spec fn Attempt.has_past(self) -> Bool { not @past.is_empty() }
+
+// Its past is every scene of `earlier`, so it's just one undo away from that.
+pub spec fn Attempt.follows(self, earlier: Attempt) -> Bool {
+  identical(@past, earlier.past + [earlier.now])
+}
+
 pub fn Attempt.new(take opening: Scene) -> Attempt {
   claim identical(result.opening, opening) and identical(result.now, opening)
   claim result.best is none and result.past.is_empty()
