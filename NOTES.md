@@ -4,6 +4,7 @@
 - **Is a picture of bare floor solid?** The spec says that whatever the camera sees is solid enough to stand on. If that took in the floor, nearly every picture would be a bridge, and there'd be no puzzle. So bare floor films as darkness, and so do walls and doors, whose tops a ceiling camera can't see.
 - **Does the camera see the caretaker?** It does, and her copy is as solid as a bench's.
 - **How does a spiral grow?** Shifts and quarter turns alone can only make a ring of four copies. So the last room's camera has a fixed wide lens, which films every second cell and halves each copy. Each display cell still copies exactly one source cell.
+- **Should quitting ask first, or should the marks be saved?** `q` is beside `w` and `a`, and it ends the game at once, with every ✓ and ★. It's the one slip that undo can't take back.
 
 ## Rules that must always hold
 1. **The copy is exact.** Each display cell shows just what its source cell held the turn before, so no copy outlasts its source by more than a turn.
@@ -24,5 +25,9 @@
 - Every room is open from the start, and keeps its state while she's in another. Nothing is saved between runs.
 - An escape earns ✓, or ★ if it's within par, which is the shortest known route. Undo doesn't take that away.
 - A copy's color says how many times it's been copied on the way to its cell, and has no effect on play. There are five colors, which repeat, so a frozen picture keeps changing color.
-- In the room, she and the trolley hide the cells that they're on. The next picture shows those, and after a fall it shows her as fallen, even if her cell was about to light up.
+- In the room, she and the trolley hide the cells that they're on. The next picture shows the display under the trolley, but it doesn't reach a bench that's further off, so that can look a cell shorter than it is.
+- After a fall, the next picture shows her as fallen, even if her cell was about to light up.
+- The view isn't marked on the exit, on a cell that's lit or about to be, or beyond the room's edge. On a bench or under the rail, only color marks it.
+- The view turns about a cell. If the display has no middle cell, it's the one that's copied to just above or left of the middle.
+- Letter keys are case-sensitive, so with Caps Lock on, only `T` of them works.
 - In a terminal that's too small for the preview, the game takes no key but quit.
