@@ -1,9 +1,6 @@
 # Notes
 
 ## Open questions about the spec
-- **Is a picture of bare floor solid?** The spec says that whatever the camera sees is solid enough to stand on. If that took in the floor, nearly every picture would be a bridge, and there'd be no puzzle. So bare floor films as darkness, and so do walls and doors, whose tops a ceiling camera can't see.
-- **Does the camera see the caretaker?** It does, and her copy is as solid as a bench's.
-- **How does a spiral grow?** Shifts and quarter turns alone can only make a ring of four copies. So the last room's camera has a fixed wide lens, which films every second cell and halves each copy. Each display cell still copies exactly one source cell.
 - **Should quitting ask first, or should the marks be saved?** `q` is beside `w` and `a`, and it ends the game at once, with every ✓ and ★. It's the one slip that undo can't take back.
 
 ## Rules that must always hold
@@ -15,6 +12,9 @@
 6. **No mistake is final.** Undo puts back exactly what was there, even after a fall or a restart.
 
 ## Other rules
+- Bare floor, walls and doors film as darkness.
+- The camera sees the caretaker, and her copy is as solid as a bench's.
+- The last room's camera has a fixed wide lens, which films every second cell and halves each copy. Each display cell still copies exactly one source cell.
 - Walking, waiting, taking hold, letting go and turning the view each take a turn. A move that's blocked takes none.
 - She and the picture move together, so she can step onto a cell just as it lights up.
 - She hides whatever she stands on from the camera.
@@ -23,11 +23,15 @@
 - Some cameras have no rail, and some don't swivel.
 - A fall stops the room until she undoes it or restarts. It isn't prevented, and undo has no limit.
 - Every room is open from the start, and keeps its state while she's in another. Nothing is saved between runs.
-- An escape earns ✓, or ★ if it's within par, which is the shortest known route. Undo doesn't take that away.
+- An escape earns ✓, or ★ if it's within par. Undo doesn't take that away.
+- A room may have other ways out than its hint's, as Pinwheel has. Par is the shortest known route, and needs no search in the tests.
 - A copy's color says how many times it's been copied on the way to its cell, and has no effect on play. There are five colors, which repeat, so a frozen picture keeps changing color.
 - In the room, she and the trolley hide the cells that they're on. The next picture shows the display under the trolley, but it doesn't reach a bench that's further off, so that can look a cell shorter than it is.
 - After a fall, the next picture shows her as fallen, even if her cell was about to light up.
-- The view isn't marked on the exit, on a cell that's lit or about to be, or beyond the room's edge. On a bench or under the rail, only color marks it.
+- The view is marked only on cells that would be drawn anyway, so the blank space outside the walls stays blank.
+- The view isn't marked on the exit, or on a cell that's lit or about to be. On a bench or under the rail, only color marks it.
+- The help fits 80 by 24. It names `▓▓`, `·░`, `><` and the rail, and says that over the display, the right half of a rail's cell tells whether it will hold her.
+- The legend under the room always names `()`.
 - The view turns about a cell. If the display has no middle cell, it's the one that's copied to just above or left of the middle.
 - Letter keys are case-sensitive, so with Caps Lock on, only `T` of them works.
 - In a terminal that's too small for the preview, the game takes no key but quit.
