@@ -308,3 +308,10 @@ test "a key works like its letter in each form that terminals send it" {
   before = each("w", "wwwddd", escapes[0], "naaaaag", "w?")
   expect screen_after("{before}{sent}") == screen_after("{before}{letter}")
 }
+
+test "Freeze Frame's hint says where to wait, and waiting there earns a star" {
+  expect screen_after("nnnnnnnh").contains("one cell before the rail's end")
+
+  screen = screen_after("nnnnnnnhwwwwwgss ss" + "d".repeat(14))
+  expect screen.contains("You're out, in 25 turns.") and screen.contains("· ★ · ·")
+}
