@@ -24,6 +24,7 @@
 - A fall stops the room until she undoes it or restarts. It isn't prevented, and undo has no limit.
 - Every room is open from the start, and keeps its state while she's in another. Nothing is saved between runs.
 - An escape earns ✓, or ★ if it's within par. Undo doesn't take that away.
+- A hint works when it's followed, so it says where to wait, or which way to turn, if that matters.
 - A room may have other ways out than its hint's, as Pinwheel has. Par is the shortest known route, and needs no search in the tests.
 - A copy's color says how many times it's been copied on the way to its cell, and has no effect on play. There are five colors, which repeat, so a frozen picture keeps changing color.
 - In the room, she and the trolley hide the cells that they're on. The next picture shows the display under the trolley, but it doesn't reach a bench that's further off, so that can look a cell shorter than it is.

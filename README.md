@@ -54,6 +54,7 @@ These hold for any room, and any move that finishes without a panic.
 - What each key does. Random undos, restarts, escapes, hints and changes of room are compared with a model too, along with the marks, the count of turns and the ending.
 - That a copy's color counts the times that it was copied.
 - That each room is built as it's drawn and can be escaped in its par, and none by just walking and waiting. Nothing checks that a par can't be beaten.
+- That each hint leads out. The tests have the moves that it describes written out, and add a wait at each place that it allows.
 - That every character and wall can be seen, in 256 colors, in 16 and in none.
 - Small and large terminals, starting, quitting, and putting the terminal back.
 

@@ -199,8 +199,8 @@ const pinwheel = Exhibit {
     on the far side of the pillar.
     """,
   hint: """
-    Drag the trolley to the end of its rail and turn the view once. Then push
-    the bench home, and follow its copies round.
+    Drag the trolley to the end of its rail and turn the view once, clockwise.
+    Then push the bench home, and follow its copies round.
     """,
   plan: Plan {
     shift: (-3, 0),
@@ -229,7 +229,7 @@ const freeze_frame = Exhibit {
     """,
   hint: """
     At the end of the rail the view sits exactly on the display, and the picture
-    holds still. Wait a turn on the way there.
+    holds still. On the way there, wait a turn one cell before the rail's end.
     """,
   plan: Plan {
     shift: (0, -3),
