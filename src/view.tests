@@ -315,3 +315,10 @@ test "Freeze Frame's hint says where to wait, and waiting there earns a star" {
   screen = screen_after("nnnnnnnhwwwwwgss ss" + "d".repeat(14))
   expect screen.contains("You're out, in 25 turns.") and screen.contains("· ★ · ·")
 }
+
+test "a slip onto q after an escape doesn't end the game" {
+  var app = App.new(), session = ui.Session.new((80, 24))
+  session.send_keys("\r{escapes[0]}q")
+  _ = render(edit session, edit app)
+  expect not session.has_quit()
+}
