@@ -285,11 +285,7 @@ const evening_keys = "uurrnp\r\rh?wasd gtT"
 type Visit = press(u8) | escape_in_par | escape_late
 type Visits = List<Visit> where it.size <= 16
 
-test "undo, restarts, other rooms and the help lose nothing, in any order" (
-  room: RoomNumber,
-  visits: Visits,
-) {
-  set_time_limit(120s)
+fn bursts_for(room: RoomNumber, visits: Visits) -> List<Text> {
   var bursts: List<Text> = ["\r" + "n".repeat(room)], evening = Evening.new()
   for visit in visits {
     for key in bursts[bursts.size - 1].chars { evening.press(key) }
@@ -300,7 +296,15 @@ test "undo, restarts, other rooms and the help lose nothing, in any order" (
     })
   }
 
-  spend_evening(bursts)
+  bursts
+}
+
+test "undo, restarts, other rooms and the help lose nothing, in any order" (
+  room: RoomNumber,
+  visits: Visits,
+) {
+  set_time_limit(120s)
+  spend_evening(bursts_for(room, visits))
 }
 
 test "a tick becomes a star, and a star outlasts undo, a restart and a slower escape" {
@@ -379,4 +383,71 @@ test "the help and the way out of every room can be read on any terminal" {
 test "any detour can be read on any terminal" (room: RoomNumber, from: u8, detour: Detour) {
   var player = Player.new()
   expect_legible(player.press("\r" + "n".repeat(room) + detour_keys(room, from, detour)))
+}
+
+fn Evening.has_something_to_lose(self) -> Bool {
+  @marks().any(mark => mark != "·") or @histories.any(history => history.size > 1)
+}
+
+fn asks_to_quit(screen: Frame) -> Bool {
+  text = screen.text().words().list().join(" ")
+  text.contains("Quit? Your progress will be lost. Press y to quit")
+}
+
+// Each key of one byte but Ctrl-C, and then an arrow, Ctrl-arrow, F1, Delete, Shift-Tab, a letter
+// that isn't ASCII, and a paste.
+const all_keys: List<Text> = List
+    .filled_by(128, byte => "{Char(u8(byte))}")
+    .filter(key => key != "\x03")
+  + ["\x1b[A", "\x1b[1;5C", "\x1bOP", "\x1b[3~", "\x1b[Z", "ý", "\x1b[200~y\x1b[201~"]
+
+// Plays `keys`, and then tries q with each of these answers, in a terminal of this size.
+fn expect_careful_quit(keys: Str, size: (Int, Int), answers: [Text]) {
+  var player = Player.new(), evening = Evening.new()
+  for key in keys.chars { evening.press(key) }
+  _ = player.press(keys)
+  player.session.resize(size)
+  (screen, app) = (player.press(""), copy player.app)
+  expect not asks_to_quit(screen)
+  if not evening.has_something_to_lose() {
+    _ = player.press("q")
+    expect player.session.has_quit()
+    return
+  }
+
+  for answer in answers {
+    if answer == "y" { continue }
+
+    expect asks_to_quit(player.press("q")) and not player.session.has_quit()
+    expect (answer, player.press(answer).runs()) == (answer, screen.runs())
+    expect player.press("y").runs() == screen.runs()
+    expect player.app == app and not player.session.has_quit()
+  }
+
+  _ = player.press("qy")
+  expect player.session.has_quit()
+}
+
+test "q asks just when there's something to lose, and only y then quits" (
+  room: RoomNumber,
+  visits: Visits,
+  is_too_small: Bool,
+  answer: u8,
+) {
+  size = if is_too_small { (60, 20) } else { (80, 24) }
+  expect_careful_quit(bursts_for(room, visits).join(""), size, [
+    all_keys[Int(answer) % all_keys.size],
+  ])
+}
+
+test "on every page, any other key only takes the question away" {
+  // She's standing, fallen, out, at the ending, reading a hint, or reading the help.
+  keys = each("w", "wwwddd", escapes[0], escapes.join("\r"), "wh", "w?")
+  expect_careful_quit("\r{keys}", each((80, 24), (60, 20)), all_keys)
+}
+
+test "with something to lose, no single key ends the game" {
+  var player = Player.new()
+  _ = player.press(each("\rw", "\rw?") + each(all_keys))
+  expect not player.session.has_quit()
 }
