@@ -20,6 +20,7 @@ The room is on the left, and the next picture is on the right. In the room, `++`
 | `n`, `p` | Go to the next or the previous room |
 | Enter | Go on, after an escape |
 | `h`, `?`, `q` | Show a hint, show the help, or quit |
+| `y` | Quit, once `q` has asked. It asks if you have a mark or a move to lose, and any other key plays on |
 
 To try it, press Enter and type `waww` and a space. The bench is now in the view, and its copy bridges the display. Then `dwdddddddddd` takes you round the bench and out.
 
@@ -56,6 +57,7 @@ These hold for any room, and any move that finishes without a panic.
 - That each room is built as it's drawn and can be escaped in its par, and none by just walking and waiting. Nothing checks that a par can't be beaten.
 - That each hint leads out. The tests have the moves that it describes written out, and add a wait at each place that it allows.
 - That every character and wall can be seen, in 256 colors, in 16 and in none.
+- That `q` asks on every page, and that after any key but `y` the screen is as it was.
 - Small and large terminals, starting, quitting, and putting the terminal back.
 
 ## What's checked at run time

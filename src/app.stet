@@ -16,6 +16,7 @@ pub type App {
   pub readonly shows_hint: Bool = false,
   // The help is also the title page.
   pub readonly shows_help: Bool = true,
+  pub readonly asks_to_quit: Bool = false,
 } where room < attempts.size == exhibits.size
   claim every method { keeps_awards(old self, self) }
   // A room keeps its state while she's in another, and her best changes only as she escapes from
@@ -97,6 +98,14 @@ pub fn App.restart(edit self) {
 pub fn App.toggle_hint(edit self) { @shows_hint = not @shows_hint }
 
 pub fn App.toggle_help(edit self) { @shows_help = not @shows_help }
+
+pub fn App.ask_to_quit(edit self) { @asks_to_quit = true }
+
+pub fn App.stop_asking(edit self) { @asks_to_quit = false }
+
+pub fn App.has_something_to_lose(self) -> Bool {
+  @attempts.any(attempt => attempt.best is not none or attempt.has_past())
+}
 
 pub fn App.is_finished(self) -> Bool {
   claim result == every room in 0..@attempts.size { @award(room) is not :unearned }

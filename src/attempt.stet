@@ -19,7 +19,7 @@ pub spec fn is_as_good(best: Int?, earlier: Int?) -> Bool {
   if earlier is some(to_match) { best is some(turns) and turns <= to_match } else { true }
 }
 
-pub spec fn Attempt.has_past(self) -> Bool { not @past.is_empty() }
+pub fn Attempt.has_past(self) -> Bool { not @past.is_empty() }
 
 // Its past is every scene of `earlier`, so it's just one undo away from that.
 pub spec fn Attempt.follows(self, earlier: Attempt) -> Bool {

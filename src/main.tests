@@ -25,8 +25,18 @@ test "Ctrl-C isn't a success" {
   expect main() == 130 and Terminal.mode is :normal
 }
 
+test "at the question, y is a success, and Ctrl-C isn't" {
+  run_as_written()
+  (answer, status) = each(("y", 0), ("\x03", 130))
+  Stdin.after(1s, "\rwq")
+  Stdin.after(2s, answer)
+  expect main() == status and Terminal.mode is :normal
+  expect Stdout.out.contains("Quit?")
+}
+
 test "the terminal is put back after SIGTERM" {
   run_as_written()  // If the signal were lost, the program would rightly keep running.
+  Stdin.after(500ms, each("", "\rw", "\rwq"))
   Signals.after(1s, :term)
   _ = main()
   expect Terminal.mode is :normal and Signals.exit_signal == :term

@@ -42,6 +42,11 @@ const room_keys: List<(Text, Text)> = [
   ("q", "quit"),
 ]
 
+pub const quit_question = """
+  Quit? Your progress will be lost.
+  Press y to quit, or any other key to play on.
+  """
+
 pub fn blank(width: Size, height: Size) -> Frame {
   var frame = Frame.new((width, height))
   for row in 0..height { frame.put(0, row, " ".repeat(width), Tone.plain.style()) }
@@ -63,6 +68,14 @@ pub fn of_room(app: App) -> Frame {
   put_centered(edit page, legend_row, legend_runs())
   put_centered(edit page, keys_row, key_runs(room_keys))
   page
+}
+
+// It covers the foot of any page, since the keys that are listed there don't work while it's up.
+pub fn put_quit_question(edit page: Frame) {
+  page.put_frame(0, message_row, blank(columns, rows - message_row))
+  for at, line in quit_question.lines() {
+    put_centered(edit page, message_row + 2 + at, [Tone.bad.run(line)])
+  }
 }
 
 // The room's name, a mark for each room of the gallery, and the count of turns.

@@ -380,6 +380,11 @@ test "the help and the way out of every room can be read on any terminal" {
   for key in escapes[room].chars { expect_legible(player.press("{key}")) }
 }
 
+test "the question can be read on any terminal" {
+  var player = Player.new()
+  expect_legible(player.press(each("\rwq", "\rw?q")))
+}
+
 test "any detour can be read on any terminal" (room: RoomNumber, from: u8, detour: Detour) {
   var player = Player.new()
   expect_legible(player.press("\r" + "n".repeat(room) + detour_keys(room, from, detour)))

@@ -1,6 +1,6 @@
 // What the screen shows, and what each key does.
 import extra/term_ui as ui
-import extra/tui { Key }
+import extra/tui { Event, Key }
 import ./app { App, keeps_awards }
 import ./help
 import ./page
@@ -26,23 +26,47 @@ pub fn show(edit app: App) {
   // No key takes away a tick or a star.
   claim keeps_awards(old app, app)
 
-  if ui.is_pressed(:char('q')) { ui.quit() }
-
+  is_about_quitting = handle_quitting(edit app)
   ui.with_size((columns, rows) => {
     // She doesn't move while the player can't see the preview.
     if columns < page.columns or rows < page.rows {
+      if app.asks_to_quit { return ui.text(page.quit_question) }
       return ui.text(
         "Please enlarge the terminal to {page.columns} by {page.rows}, or press q to quit."
       )
     }
 
-    handle_keys(edit app)
-    shown = if app.shows_help { help.draw() } else { page.of_room(app) }
+    if not is_about_quitting { handle_keys(edit app) }
+    var shown = if app.shows_help { help.draw() } else { page.of_room(app) }
+    if app.asks_to_quit { page.put_quit_question(edit shown) }
     ui.canvas((edit frame) => {
       frame.put_frame(0, 0, page.blank(columns, rows))
       frame.put_frame((columns - page.columns) / 2, (rows - page.rows) / 2, shown)
     })
   })
+}
+
+// Returns whether the key is q or the answer to its question, and so is to do nothing else.
+fn handle_quitting(edit app: App) -> Bool {
+  if app.asks_to_quit {
+    ui.intercept_keys(event => take_answer(edit app, event))
+    return true
+  }
+
+  if not ui.is_pressed(:char('q')) { return false }
+  if app.has_something_to_lose() { app.ask_to_quit() } else { ui.quit() }
+  true
+}
+
+// Returns false for Ctrl-C, which is left to end the game as it does at any other time.
+fn take_answer(edit app: App, event: Event) -> Bool {
+  match event {
+    :key(:char('c'), :ctrl) => return false
+    :key(:char('y'), :plain) => ui.quit()
+    else => app.stop_asking()
+  }
+
+  true
 }
 
 fn handle_keys(edit app: App) {

@@ -258,7 +258,7 @@ test "a terminal that's too small takes no key but quit" {
   session.send_keys(each(" ", "u", "r", "n", "p", "h", "?"))
   _ = render(edit session, edit app)
   expect app == before and not session.has_quit()
-  session.send_keys("q")
+  session.send_keys("qy")
   _ = render(edit session, edit app)
   expect session.has_quit()
 }
@@ -321,4 +321,46 @@ test "a slip onto q after an escape doesn't end the game" {
   session.send_keys("\r{escapes[0]}q")
   _ = render(edit session, edit app)
   expect not session.has_quit()
+}
+
+fn quits_after(keys: Str) -> Bool {
+  var app = App.new(), session = ui.Session.new((80, 24))
+  session.send_keys("\r{keys}", uses_alt: false)
+  _ = render(edit session, edit app)
+  session.has_quit()
+}
+
+const question = "Quit? Your progress will be lost."
+
+test "q quits at once if there's no mark and nothing to undo" {
+  expect quits_after(each("q", "sq", "wuq", "nh?q"))
+}
+
+test "q asks if a move or a restart could be undone, in any room" {
+  keys = each("wq", "wrq", "wnq")
+  expect screen_after(keys).contains(question) and not quits_after(keys)
+}
+
+test "the answer makes no move, and y quits only straight after the question" {
+  expect screen_after(each("wqw", "wqwy", "wqwyqq")) == screen_after("w")
+  expect not quits_after("wqwyqq") and quits_after("wqwyqqqy")
+}
+
+test "a star is something to lose, even with every move undone" {
+  undone = escapes[0] + "u".repeat(16)
+  expect screen_after(undone).contains("Turn 0") and screen_after("{undone}q").contains(question)
+  expect screen_after("{undone}qn").contains("1. Closed Circuit           ★ ·")
+}
+
+test "a change of size leaves the question up" {
+  var app = App.new(), session = ui.Session.new((80, 24))
+  session.send_keys("\rw")
+  before = render(edit session, edit app)
+  session.resize((60, 20))
+  session.send_keys("q")
+  expect render(edit session, edit app).contains(question)
+  session.resize((80, 24))
+  expect render(edit session, edit app).contains(question)
+  session.send_keys(" ")
+  expect render(edit session, edit app) == before
 }

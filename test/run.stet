@@ -34,6 +34,8 @@ fn main() {
   terminal.add("awwdwdddddddddd".bytes)
   wait_for(terminal, edit screen, "You're out, in 16 turns.")
   terminal.add("q".bytes)
+  wait_for(terminal, edit screen, "Press y to quit")
+  terminal.add("y".bytes)
 
   // Read to the end, since it can't end while the terminal's buffer is full.
   while tasks.limit_waits(10s, () => terminal.next()) is not none {}
