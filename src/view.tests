@@ -364,3 +364,16 @@ test "a change of size leaves the question up" {
   session.send_keys(" ")
   expect render(edit session, edit app) == before
 }
+
+test "the game can be played with Caps Lock on" {
+  way = "WAWWDWDDDDDDDDDD"
+  expect screen_after(way).contains("You're out, in 16 turns.") and screen_after(way).contains("★")
+  expect screen_after("{way}U").contains("Turn 15")
+  expect screen_after("{way}UN").contains("2. Tracking Shot")
+  expect quits_after("{way}UNQY") and not quits_after("{way}UNQ")
+}
+
+test "T still turns the view the other way from t" {
+  (keys, glyph, turn) = each(("NNDDDW", "@↑", 4), ("NNDDDWT", "@←", 5), ("NNDDDWTt", "@↑", 6))
+  expect screen_after(keys).contains(glyph) and screen_after(keys).contains("Turn {turn},")
+}
