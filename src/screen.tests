@@ -456,3 +456,14 @@ test "with something to lose, no single key ends the game" {
   _ = player.press(each("\rw", "\rw?") + each(all_keys))
   expect not player.session.has_quit()
 }
+
+test "every capital but T does what its small letter does" {
+  // She's at the title, at the start, standing, fallen, out, under a trolley, reading the help, or
+  // being asked whether to quit.
+  before = each("", "\r", "\rww", "\rwwwddd", "\r{escapes[0]}", "\rppppss", "\rw?", "\rwq")
+  letter = each("abcdefghijklmnopqrsuvwxyz".char_list())
+  var small = Player.new(), capital = Player.new()
+  expect capital.press("{before}{letter.upper_ascii()}").runs()
+    == small.press("{before}{letter}").runs()
+  expect capital.app == small.app and capital.session.has_quit() == small.session.has_quit()
+}
