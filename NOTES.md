@@ -10,7 +10,7 @@ None.
 4. **Solid things stay solid.** I'm never inside a wall or a bench, benches stay whole, apart and on the floor, and the trolley stays on its rail.
 5. **Every room can be escaped,** and never by just walking to the door.
 6. **No mistake is final.** Undo puts back exactly what was there, even after a fall or a restart.
-7. **One slip never loses everything.** When I have something to lose, no key but Ctrl-C ends the game, except `y` straight after the question.
+7. **One slip never loses everything.** When I have something to lose, no key but Ctrl-C ends the game, except `y` or `Y` straight after the question.
 8. **Being asked, and not quitting, changes nothing.** Every room, mark and undo is as it was.
 
 ## Other rules
@@ -36,7 +36,6 @@ None.
 - The help fits 80 by 24. It names `▓▓`, `·░`, `><` and the rail, and says that over the display, the right half of a rail's cell tells whether it will hold her.
 - The legend under the room always names `()`.
 - The view turns about a cell. If the display has no middle cell, it's the one that's copied to just above or left of the middle.
-- Letter keys are case-sensitive, so with Caps Lock on, only `T` of them works.
 - There's something to lose when any room has a ✓, a ★, or a move or restart that could be undone. Then `q` asks whether to quit, on every page, and says that progress will be lost and that `y` quits. Otherwise it quits at once.
 - At the question, `y` quits with status 0. Any other key only takes the question away, even `q` or Ctrl-Z, and so does a paste. A change of size leaves it up, and so does a key that the terminal library can't name, such as the keypad's middle one.
 - `y` does nothing at other times. Ctrl-C and signals end the game at once, asked or not.

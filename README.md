@@ -22,6 +22,8 @@ The room is on the left, and the next picture is on the right. In the room, `++`
 | `h`, `?`, `q` | Show a hint, show the help, or quit |
 | `y` | Quit, once `q` has asked. It asks if you have a mark or a move to lose, and any other key plays on |
 
+Every capital but `T` does what its small letter does, so Caps Lock can be on.
+
 To try it, press Enter and type `waww` and a space. The bench is now in the view, and its copy bridges the display. Then `dwdddddddddd` takes you round the bench and out.
 
 ## What's proved
@@ -52,7 +54,7 @@ These hold for any room, and any move that finishes without a panic.
 
 ## What's only tested
 - That the screen shows all of this, in the right places. The tests type into the game and compare the screen with a separate, plain model of the rules: the forecast, every cell of the room and of the next picture with its colors, the dotted view and the camera's keys. They do that after every key of each room's way out, and of random detours from it.
-- What each key does. Random undos, restarts, escapes, hints and changes of room are compared with a model too, along with the marks, the count of turns and the ending.
+- What each key does, and its capital. Random undos, restarts, escapes, hints and changes of room are compared with a model too, along with the marks, the count of turns and the ending.
 - That a copy's color counts the times that it was copied.
 - That each room is built as it's drawn and can be escaped in its par, and none by just walking and waiting. Nothing checks that a par can't be beaten.
 - That each hint leads out. The tests have the moves that it describes written out, and add a wait at each place that it allows.

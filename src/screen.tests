@@ -421,7 +421,7 @@ fn expect_careful_quit(keys: Str, size: (Int, Int), answers: [Text]) {
   }
 
   for answer in answers {
-    if answer == "y" { continue }
+    if answer is "y" | "Y" { continue }
 
     expect asks_to_quit(player.press("q")) and not player.session.has_quit()
     expect (answer, player.press(answer).runs()) == (answer, screen.runs())

@@ -53,7 +53,7 @@ fn handle_quitting(edit app: App) -> Bool {
     return true
   }
 
-  if not ui.is_pressed(:char('q')) { return false }
+  if not is_pressed(:char('q')) { return false }
   if app.has_something_to_lose() { app.ask_to_quit() } else { ui.quit() }
   true
 }
@@ -62,7 +62,7 @@ fn handle_quitting(edit app: App) -> Bool {
 fn take_answer(edit app: App, event: Event) -> Bool {
   match event {
     :key(:char('c'), :ctrl) => return false
-    :key(:char('y'), :plain) => ui.quit()
+    :key(:char('y' | 'Y'), :plain) => ui.quit()
     else => app.stop_asking()
   }
 
@@ -80,15 +80,24 @@ fn handle_keys(edit app: App) {
 
 fn handle_room_keys(edit app: App) {
   for (key, action) in action_keys {
-    if ui.is_pressed(key) { app.act(action) }
+    if is_pressed(key) { app.act(action) }
   }
 
-  if ui.is_pressed(:char('u')) or is_backspace_pressed() { app.undo() }
-  if ui.is_pressed(:char('r')) { app.restart() }
-  if ui.is_pressed(:char('h')) { app.toggle_hint() }
-  if ui.is_pressed(:char('n')) { app.change_room(1) }
-  if ui.is_pressed(:char('p')) { app.change_room(-1) }
+  if is_pressed(:char('u')) or is_backspace_pressed() { app.undo() }
+  if is_pressed(:char('r')) { app.restart() }
+  if is_pressed(:char('h')) { app.toggle_hint() }
+  if is_pressed(:char('n')) { app.change_room(1) }
+  if is_pressed(:char('p')) { app.change_room(-1) }
   if ui.is_pressed(:enter) { app.go_on() }
+}
+
+// A capital does what its small letter does, apart from T, which has a use of its own.
+fn is_pressed(key: Key) -> Bool {
+  if ui.is_pressed(key) { return true }
+  key is :char(letter)
+    and letter is 'a'..='z'
+    and letter != 't'
+    and ui.is_pressed(:char(letter.upper_ascii()))
 }
 
 // Some terminals send Backspace as Ctrl-H.
