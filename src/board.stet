@@ -119,8 +119,8 @@ fn bare_look(scene: Scene, place: Point, is_filmed: Bool) -> Look {
   }
 
   match scene.room.tile_at(place) {
-    :wall if is_filmed => looks.filmed_wall
-    :wall => if is_buried(scene.room, place) { looks.blank } else { looks.wall }
+    :wall if is_buried(scene.room, place) => looks.blank
+    :wall => if is_filmed { looks.filmed_wall } else { looks.wall }
     :floor => if is_filmed { looks.filmed_floor } else { looks.floor }
     :display => if is_filmed { looks.filmed_display } else { looks.dark_display }
     :exit => looks.exit

@@ -58,7 +58,7 @@ fn bare_look(model: Model, cell: Cell, is_in_view: Bool) -> Look {
   } else if not model.is_on(cell, "#") {
     (drawn("  ", looks.floor), drawn("· ", looks.filmed_floor))
   } else if [-1, 0, 1].all(x => [-1, 0, 1].all(y => model.is_on((cell.0 + x, cell.1 + y), "#"))) {
-    (drawn("  ", looks.blank), drawn("▓▓", looks.filmed_wall))
+    (drawn("  ", looks.blank), drawn("  ", looks.blank))
   } else {
     (drawn("██", looks.wall), drawn("▓▓", looks.filmed_wall))
   }

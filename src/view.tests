@@ -139,6 +139,13 @@ test "the view is marked where it lies over a wall" {
   expect screen_after("n").contains("██▓▓▓▓▓▓▓▓▓▓██")
 }
 
+test "the view isn't marked in the blank space outside the walls" {
+  // Spiral Staircase's view takes in its top wall, and the space at its lower left.
+  rows = screen_after("p").lines()
+  expect rows[2].starts_with(" ████▓▓██▓▓██▓▓")
+  expect rows[14..=16].all(row => row.starts_with(" ".repeat(27) + "██"))
+}
+
 test "on the way out of every room, the picture that's drawn as next is the one that comes" {
   room = each(0..exhibits.size)
   var scene = exhibits[room].plan.opening_scene()
