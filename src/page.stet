@@ -25,6 +25,7 @@ const legend: List<(Look, Text)> = [
   (looks.trolley(:up), "trolley"),
   (looks.filmed_floor, "view"),
   (looks.copy_of(:bench, 0), "copy"),
+  (looks.copy_of(:caretaker, 1), "of you"),
   (looks.arriving, "coming"),
   (looks.fading, "going"),
   (looks.dark_display, "dark"),

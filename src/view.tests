@@ -288,7 +288,7 @@ test "Escape closes the help" { expect screen_after("w?\x1b") == screen_after("w
 
 test "the legends explain the glyphs that the room uses" {
   expect screen_after("")
-    .contains("== bench C↑ trolley ·  view :: copy ++ coming -- going ░░ dark [] exit")
+    .contains("== bench C↑ trolley ·  view :: copy () of you ++ coming -- going ░░ dark [] exit")
   expect screen_after("?").contains("++ lit next turn, so safe")
   expect screen_after("?").contains("-- dark next turn, so not safe")
 }
