@@ -1,12 +1,12 @@
 // The title page, which is also the help.
-import extra/tui { Frame }
+import extra/tui { Frame, Run }
+import ./grid { Direction }
 import ./looks { Look, Tone }
 import ./page
 
 const story = """
   You're the caretaker, locked in a video art gallery for the night. In each
   room a great display is set into the floor, between you and the door.
-
   Whatever the ceiling camera sees appears on the display one turn later,
   solid enough to stand on. It sees benches, and you, and the display itself.
   Where the picture is dark, you fall. The next one is always previewed.
@@ -14,9 +14,13 @@ const story = """
 
 const legend: List<(Look, Text)> = [
   (looks.caretaker, "you"),
+  (looks.fallen, "you, fallen or about to fall"),
   (looks.bench, "a bench, which you can push"),
   (looks.trolley(:up), "the camera's trolley"),
-  (looks.filmed_floor, "in the camera's view"),
+  (looks.floor.under_rail(leads_across), "the trolley's rail, overhead"),
+  (looks.filmed_floor, "floor in the camera's view"),
+  (looks.filmed_wall, "a wall in the view"),
+  (looks.filmed_display, "dark display in the view"),
   (looks.dark_display, "dark display"),
   (looks.copy_of(:bench, 0), "a copy of a bench"),
   (looks.copy_of(:caretaker, 1), "a copy of you"),
@@ -38,15 +42,21 @@ const keys: List<(Text, Text)> = [
   ("q", "quit"),
 ]
 
+const rail_note = """
+  Over the display, the right half of a
+  rail's cell tells if it will hold you:
+  """
+
 const margin = 3
 const keys_column = 40
 const key_width = 11
-const story_row = 3
-const lists_row = 11
+const story_row = 2
+const lists_row = 8
+const rail_note_row = 19
 
 pub fn draw() -> Frame {
   var frame = page.blank(page.columns, page.rows)
-  page.put_centered(edit frame, 1, [Tone.strong.run("T H E   F L O O R   I S   A   S C R E E N")])
+  page.put_centered(edit frame, 0, [Tone.strong.run("T H E   F L O O R   I S   A   S C R E E N")])
   for at, line in story.lines() { frame.put(margin, story_row + at, line, Tone.plain.style()) }
   for at, (look, meaning) in legend {
     frame.put_row(margin, lists_row + at, [look.run(), Tone.quiet.run(" {meaning}")])
@@ -57,6 +67,29 @@ pub fn draw() -> Frame {
     frame.put(keys_column + key_width, lists_row + at, use, Tone.quiet.style())
   }
 
-  page.put_centered(edit frame, page.rows - 2, [Tone.good.run("Press Enter to play.")])
+  for at, line in rail_note.lines() {
+    frame.put(keys_column, rail_note_row + at, line, Tone.quiet.style())
+  }
+
+  frame.put_row(keys_column, rail_note_row + rail_note.lines().size, rail_examples())
+  page.put_centered(edit frame, page.rows - 1, [Tone.good.run("Press Enter to play.")])
   frame
 }
+
+fn leads_across(direction: Direction) -> Bool { direction is :left | :right }
+
+// Each way that a cell of the display can look under the rail.
+fn rail_examples() -> List<Run> {
+  holding = [looks.arriving, looks.copy_of(:bench, 0), looks.copy_of(:caretaker, 1)].map(
+    look => look.under_rail(leads_across)
+  )
+  dropping = [
+    looks.fading.under_rail(leads_across),
+    looks.dark_display.under_rail(leads_across),
+    looks.dark_display.under_rail(direction => not leads_across(direction)),
+  ]
+
+  spaced(holding) + [Tone.quiet.run("will, and ")] + spaced(dropping) + [Tone.quiet.run("won't.")]
+}
+
+fn spaced(cells: [Look]) -> List<Run> { cells.flat_map(look => [look.run(), Tone.quiet.run(" ")]) }

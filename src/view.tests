@@ -293,6 +293,20 @@ test "the legends explain the glyphs that the room uses" {
   expect screen_after("?").contains("-- dark next turn, so not safe")
 }
 
+test "the help explains the view on walls and on the display, a fall, and the rail" {
+  expect screen_after("p?").contains(
+    each(
+      "▓▓ a wall in the view",
+      "·░ dark display in the view",
+      ">< you, fallen or about to fall",
+      "── the trolley's rail, overhead",
+      "Over the display, the right half of a",
+      "rail's cell tells if it will hold you:",
+      "─+ ─: ─) will, and ─- ─╌ │. won't.",
+    )
+  )
+}
+
 test "Backspace undoes on a terminal that sends it as Ctrl-H" {
   expect screen_after("wwwddd\x08") == screen_after("wwwdd")
 }
