@@ -44,13 +44,15 @@ These hold for any room, and any move that finishes without a panic.
 - Undo brings back exactly the scene before the last move or restart, and a restart after any move brings back the opening.
 - Every escape earns ✓, or ★ if it's within par, and nothing else earns either. No key takes one away, or turns a ★ into a ✓.
 - A room doesn't change while you're in another.
+- While any room has a mark, or a move or restart to undo, the game quits only if it was already asking and the answer is `y` or `Y`. Any other answer but Ctrl-C takes the question away.
+- Being asked, and answering, changes no room, mark or undo, nor the page that you're on.
 
 **The screen**
 - The forecast line has each label followed by the word for that move's own outcome.
 - In the room, a cell's glyph ends in `+` exactly when it's about to light up, in `-` when it's about to go dark, and in `:` or `)` when it stays lit. That covers cells under the rail, but not the ones that you and the trolley hide.
 - The next picture has `::` and `()` exactly where those copies will be, apart from your own cell. That has `><` exactly when waiting would drop you, for as long as you can move, and always after a fall.
 
-**Where the proofs stop.** The proofs of the screen end at the words and glyphs that are chosen, and don't follow them to their places on the page. The proofs of your progress don't say which key calls which action. All of them take a room as it was built, and trust a few one-line definitions, such as a place's tile and the cells that a bench covers.
+**Where the proofs stop.** The proofs of the screen end at the words and glyphs that are chosen, and don't follow them to their places on the page. The proofs of your progress don't say which key calls which action, apart from the answer to `q`. Handing each key to the game, and ending it on Ctrl-C or a signal, is left to the terminal library. All of them take a room as it was built, and trust a few one-line definitions, such as a place's tile and the cells that a bench covers.
 
 ## What's only tested
 - That the screen shows all of this, in the right places. The tests type into the game and compare the screen with a separate, plain model of the rules: the forecast, every cell of the room and of the next picture with its colors, the dotted view and the camera's keys. They do that after every key of each room's way out, and of random detours from it.
@@ -59,7 +61,8 @@ These hold for any room, and any move that finishes without a panic.
 - That each room is built as it's drawn and can be escaped in its par, and none by just walking and waiting. Nothing checks that a par can't be beaten.
 - That each hint leads out. The tests have the moves that it describes written out, and add a wait at each place that it allows.
 - That every character and wall can be seen, in 256 colors, in 16 and in none.
-- That `q` asks on every page, and that after any key but `y` the screen is as it was.
+- That `q` asks on every page, or quits at once if there's nothing to lose, and that the screen is as it was once the question has gone.
+- That the help and the legend name the glyphs, and fit on the page.
 - Small and large terminals, starting, quitting, and putting the terminal back.
 
 ## What's checked at run time

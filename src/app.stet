@@ -38,6 +38,10 @@ pub spec fn keeps_awards(earlier: App, later: App) -> Bool {
   }
 }
 
+pub spec fn App.differs_only_in_asking(self, other: App) -> Bool {
+  identical(self, App { ..other, asks_to_quit: @asks_to_quit })
+}
+
 pub fn App.new() -> App {
   claim every attempt in result.attempts { attempt.best is none and attempt.now.turn == 0 }
 
@@ -104,6 +108,10 @@ pub fn App.ask_to_quit(edit self) { @asks_to_quit = true }
 pub fn App.stop_asking(edit self) { @asks_to_quit = false }
 
 pub fn App.has_something_to_lose(self) -> Bool {
+  claim result != every room in 0..@attempts.size {
+    @award(room) is :unearned and not @attempts[room].has_past()
+  }
+
   @attempts.any(attempt => attempt.best is not none or attempt.has_past())
 }
 

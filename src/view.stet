@@ -26,6 +26,19 @@ pub fn show(edit app: App) {
   // No key takes away a tick or a star.
   claim keeps_awards(old app, app)
 
+  // **One slip never loses everything.**
+  claim before ui.quit() {
+    old app.asks_to_quit or not (old app).has_something_to_lose()
+  }
+
+  claim if (old app).has_something_to_lose() {
+    ui.quit never called
+      or any take_answer(_, event) returned _ { event is :key(:char('y' | 'Y'), :plain) }
+  }
+
+  // **Being asked, and not quitting, changes nothing.**
+  claim if old app.asks_to_quit or app.asks_to_quit { app.differs_only_in_asking(old app) }
+
   is_about_quitting = handle_quitting(edit app)
   ui.with_size((columns, rows) => {
     // She doesn't move while the player can't see the preview.
@@ -60,6 +73,10 @@ fn handle_quitting(edit app: App) -> Bool {
 
 // Returns false for Ctrl-C, which is left to end the game as it does at any other time.
 fn take_answer(edit app: App, event: Event) -> Bool {
+  // Only y quits, and any other key but Ctrl-C ends the chance to.
+  claim (ui.quit called) == (event is :key(:char('y' | 'Y'), :plain))
+  claim event is :key(:char('y' | 'Y'), :plain) | :key(:char('c'), :ctrl) or not app.asks_to_quit
+
   match event {
     :key(:char('c'), :ctrl) => return false
     :key(:char('y' | 'Y'), :plain) => ui.quit()
