@@ -44,7 +44,7 @@ These hold for any room, and any move that finishes without a panic.
 - Undo brings back exactly the scene before the last move or restart, and a restart after any move brings back the opening.
 - Every escape earns ✓, or ★ if it's within par, and nothing else earns either. No key takes one away, or turns a ★ into a ✓.
 - A room doesn't change while you're in another.
-- While any room has a mark, or a move or restart to undo, the game quits only if it was already asking and the answer is `y` or `Y`. Any other answer but Ctrl-C takes the question away.
+- While any room has a mark, or a move or restart to undo, the game quits only if it was already asking and the answer is `y` or `Y`. That's apart from Ctrl-C and signals, which end it at once.
 - Being asked, and answering, changes no room, mark or undo, nor the page that you're on.
 
 **The screen**
@@ -61,7 +61,7 @@ These hold for any room, and any move that finishes without a panic.
 - That each room is built as it's drawn and can be escaped in its par, and none by just walking and waiting. Nothing checks that a par can't be beaten.
 - That each hint leads out. The tests have the moves that it describes written out, and add a wait at each place that it allows.
 - That every character and wall can be seen, in 256 colors, in 16 and in none.
-- That `q` asks on every page, or quits at once if there's nothing to lose, and that the screen is as it was once the question has gone.
+- That `q` asks on every page, or quits at once if there's nothing to lose, and that any other answer than `y` takes the question away, and leaves the screen as it was.
 - That the help and the legend name the glyphs, and fit on the page.
 - Small and large terminals, starting, quitting, and putting the terminal back.
 
