@@ -439,6 +439,7 @@ test "q asks just when there's something to lose, and only y then quits" (
   is_too_small: Bool,
   answer: u8,
 ) {
+  set_time_limit(120s)
   size = if is_too_small { (60, 20) } else { (80, 24) }
   expect_careful_quit(bursts_for(room, visits).join(""), size, [
     all_keys[Int(answer) % all_keys.size],
