@@ -1,7 +1,8 @@
 # Notes
 
 ## Open questions about the spec
-None.
+- Is "best 17" shown with `--no-save`, which "plays as today"? It is, since the ticket gives that line no exception.
+- Should a game start on a save that it can read, in a folder that it can't write? It does, and says "Not saved", since the ticket's reasons for not starting don't include that.
 
 ## Rules that must always hold
 1. **The copy is exact.** Each display cell shows just what its source cell held the turn before, so no copy outlasts its source by more than a turn.
@@ -10,8 +11,10 @@ None.
 4. **Solid things stay solid.** I'm never inside a wall or a bench, benches stay whole, apart and on the floor, and the trolley stays on its rail.
 5. **Every room can be escaped,** and never by just walking to the door.
 6. **No mistake is final.** Undo puts back exactly what was there, even after a fall or a restart.
-7. **One slip never loses everything.** When I have something to lose, no key but Ctrl-C ends the game, except `y` or `Y` straight after the question.
+7. **One slip never loses everything.** `q` never loses a mark or a move without asking first. While one isn't saved, no key but Ctrl-C ends the game, except `y` or `Y` straight after the question.
 8. **Being asked, and not quitting, changes nothing.** Every room, mark and undo is as it was.
+9. **Stopping and starting again changes nothing.** Once I'm past the title page, every key does just what it would have done had I never stopped, undo included. Only a hint that was showing is put away.
+10. **The save is safe.** The game never destroys progress that it couldn't read, and never leaves a save that it can't open.
 
 ## Other rules
 - Bare floor, walls and doors film as darkness.
@@ -24,7 +27,7 @@ None.
 - The trolley and its rail are overhead, so they block nothing and aren't filmed. Walking off the rail lets go of the trolley.
 - Some cameras have no rail, and some don't swivel.
 - A fall stops the room until she undoes it or restarts. It isn't prevented, and undo has no limit.
-- Every room is open from the start, and keeps its state while she's in another. Nothing is saved between runs.
+- Every room is open from the start, and keeps its state while she's in another.
 - An escape earns ✓, or ★ if it's within par. Undo doesn't take that away.
 - A hint works when it's followed, so it says where to wait, or which way to turn, if that matters.
 - A room may have other ways out than its hint's, as Pinwheel has. Par is the shortest known route, and needs no search in the tests.
@@ -36,7 +39,14 @@ None.
 - The help fits 80 by 24. It names `▓▓`, `·░`, `><` and the rail, and says that over the display, the right half of a rail's cell tells whether it will hold her.
 - The legend under the room always names `()`.
 - The view turns about a cell. If the display has no middle cell, it's the one that's copied to just above or left of the middle.
-- There's something to lose when any room has a ✓, a ★, or a move or restart that could be undone. Then `q` asks whether to quit, on every page, and says that progress will be lost and that `y` quits. Otherwise it quits at once.
+- There's something to lose when any room has a ✓, a ★, or a move or restart that could be undone. Then `q` saves it first. If that fails, or with `--no-save`, it asks whether to quit, on every page, and says that progress will be lost and that `y` quits. Otherwise it quits at once.
 - At the question, `y` quits with status 0. Any other key only takes the question away, even `q` or Ctrl-Z, and so does a paste. A change of size leaves it up, and so does a key that the terminal library can't name, such as the keypad's middle one.
-- `y` does nothing at other times. Ctrl-C and signals end the game at once, asked or not.
+- `y` does nothing at other times. Ctrl-C and signals save and end the game, asked or not.
 - In a terminal that's too small for the preview, the game takes no key but quit and the answer to its question.
+- The title page names the room to carry on in if there's something to lose, or she's in any room but the first. The help that `?` brings back doesn't name it, or the rooms that start afresh.
+- A saved room is known by its drawing and its camera, so a new title or a new place in the gallery loses nothing. A changed room's old progress is dropped at the next save. A save with more rooms than the gallery has is refused.
+- `q` tries to save even if the last try failed. It doesn't write a save that's already in the file, so a full disk alone doesn't make it ask.
+- Ctrl-Z saves before it suspends the game.
+- "Not saved" stays up with the question. If the game ends with something to lose that it couldn't save, it prints a line that says so, and its status is the same.
+- If something else rewrites the save during play, the game leaves it alone, and says "Not saved". If it's removed during play, the next save brings it back.
+- An empty `XDG_STATE_HOME` or `HOME` counts as not set.
