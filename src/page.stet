@@ -79,7 +79,7 @@ pub fn put_quit_question(edit page: Frame) {
   }
 }
 
-// The room's name, a mark for each room of the gallery, and the count of turns.
+// The room's name, a mark for each room of the gallery, and the counts of turns.
 fn title(app: App) -> List<Run> {
   var runs: List<Run> = [Tone.strong.run("{app.room + 1}. {app.exhibit().title}".pad_end(28))]
   for room, attempt in app.attempts {
@@ -92,7 +92,9 @@ fn title(app: App) -> List<Run> {
     runs.push(Tone.plain.run(" "))
   }
 
-  runs + [Tone.plain.run("Turn {app.attempt().now.turn}, par {app.exhibit().par}".pad_start(28))]
+  var turns = "Turn {app.attempt().now.turn}, par {app.exhibit().par}"
+  if app.attempt().best is some(best) { turns.add(", best {best}") }
+  runs + [Tone.plain.run(turns.pad_start(28))]
 }
 
 fn message(app: App) -> (Text, Tone) {

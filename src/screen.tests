@@ -261,8 +261,10 @@ fn expect_evening(screen: Frame, evening: Evening) {
 
   (exhibit, now) = (exhibits[evening.room], evening.now())
   marks = evening.marks().join(" ")
+  best = if evening.escapes[evening.room].min() is some(turns) { ", best {turns}" } else { "" }
+  counts = "Turn {now.turns_taken}, par {exhibit.par}{best}"
   expect text.lines()[0].words().list().join(" ")
-    == "{evening.room + 1}. {exhibit.title} {marks} Turn {now.turns_taken}, par {exhibit.par}"
+    == "{evening.room + 1}. {exhibit.title} {marks} {counts}"
   expect text.contains(evening.message())
 
   // Her own room's mark is the highlighted one.

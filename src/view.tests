@@ -398,3 +398,13 @@ test "T still turns the view the other way from t" {
   (keys, glyph, turn) = each(("NNDDDW", "@↑", 4), ("NNDDDWT", "@←", 5), ("NNDDDWTt", "@↑", 6))
   expect screen_after(keys).contains(glyph) and screen_after(keys).contains("Turn {turn},")
 }
+
+test "once she has escaped from a room, its top line has her fewest turns" {
+  (keys, counts) = each(
+    ("w", "Turn 1, par 16"),
+    (" {escapes[0]}r", "Turn 0, par 16, best 17"),
+    (" {escapes[0]}r{escapes[0]}r  {escapes[0]}", "Turn 18, par 16, best 16"),
+    ("{escapes[0]}n", "Turn 0, par 26"),
+  )
+  expect screen_after(keys).lines()[0].ends_with(counts)
+}
