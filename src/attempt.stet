@@ -1,10 +1,15 @@
 // The player's progress in one room, with every earlier scene kept for undo.
 import ./scene { Action, Scene }
 
+// Something that she did, which an undo can take back.
+pub type Step = act(Action) | restart
+
 pub type Attempt {
   pub readonly opening: Frozen<Scene>,
   pub readonly now: Frozen<Scene>,
   past: List<Frozen<Scene>> = [],
+  // What led on from each scene of the past. They're all that's needed to bring those scenes back.
+  pub readonly steps: List<Step> = [],
   // The fewest turns that she has escaped in, which undo doesn't take away.
   pub readonly best: Int? = none,
 }
@@ -34,6 +39,20 @@ pub fn Attempt.new(take opening: Scene) -> Attempt {
   Attempt { opening: first, now: first }
 }
 
+// Takes the steps again. Returns none if one of them can't be taken.
+pub fn Attempt.replayed(take opening: Scene, steps: [Step], best: Int?) -> Attempt? {
+  var attempt = Attempt.new(opening)
+  for step in steps {
+    match step {
+      :act(action) => attempt.act(action)
+      :restart => attempt.restart()
+    }
+  }
+
+  if attempt.steps != steps { return none }
+  Attempt { ..attempt, best }
+}
+
 pub fn Attempt.act(edit self, action: Action) {
   // The game follows the rules that the preview does, and a move that's refused changes nothing.
   claim if (old @now).after(action) is some(next) {
@@ -52,6 +71,7 @@ pub fn Attempt.act(edit self, action: Action) {
   next = @now.after(action) else return
   if next.status() is :escaped { @best = min(next.turn, @best else next.turn) }
   @past.push(replace(edit @now, Frozen.of(next)))
+  @steps.push(:act(action))
 }
 
 // A restart can be undone like a move.
@@ -63,7 +83,9 @@ pub fn Attempt.restart(edit self) {
     identical(@now, @opening) and identical(@past, old @past + [old @now])
   }
 
-  if @now.turn != 0 { @past.push(replace(edit @now, @opening)) }
+  if @now.turn == 0 { return }
+  @past.push(replace(edit @now, @opening))
+  @steps.push(:restart)
 }
 
 pub fn Attempt.undo(edit self) {
@@ -75,5 +97,6 @@ pub fn Attempt.undo(edit self) {
     identical(@past + [@now], old @past)
   }
 
-  if @past.pop() is some(earlier) { @now = earlier }
+  @now = @past.pop() else return
+  _ = @steps.pop()
 }

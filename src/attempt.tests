@@ -34,3 +34,15 @@ test "the best escape is remembered" {
   expect attempt_after("  ddd").best == 5
   expect attempt_after("  dddrdddr dddu").best == 3
 }
+
+test "its steps and its best bring an attempt back" (presses: List<u8>) {
+  keys = presses.map(press => "{Char("ddd awgur"[Int(press) % 9])}").join("")
+  attempt = attempt_after(keys)
+  expect Attempt.replayed(attempt.opening, attempt.steps, attempt.best) == attempt
+}
+
+test "a step that can't be taken isn't skipped" {
+  opening = attempt_after("").opening
+  expect Attempt.replayed(opening, [:act(:wait), :act(:walk(:up))], none) is none
+  expect Attempt.replayed(opening, [:restart], none) is none
+}
