@@ -1,6 +1,7 @@
 // The state of the interface, and what the player can do to it.
 import ./attempt { Attempt, is_as_good }
 import ./gallery { Exhibit, exhibits }
+import ./progress { Progress, SavedRoom, Unreadable }
 import ./scene { Action }
 
 pub table Award | mark: Str {
@@ -46,6 +47,30 @@ pub fn App.new() -> App {
   claim every attempt in result.attempts { attempt.best is none and attempt.now.turn == 0 }
 
   App { attempts: exhibits.map(exhibit => Attempt.new(exhibit.plan.opening_scene())) }
+}
+
+pub fn App.progress(self) -> Progress {
+  rooms = List.filled_by(exhibits.size, room => SavedRoom {
+    plan: exhibits[room].plan,
+    steps: @attempts[room].steps,
+    best: @attempts[room].best,
+  })
+
+  Progress { rooms, room: @room }
+}
+
+// A room that has changed since the progress was saved starts afresh.
+pub fn App.resumed(saved: Progress) -> App {
+  // There would be nowhere to keep the progress of the extra rooms.
+  if saved.rooms.size > exhibits.size { fail Unreadable.other_release }
+
+  var attempts = List<Attempt>()
+  for exhibit in exhibits {
+    attempts.push(saved.attempt_at(exhibit.plan) else Attempt.new(exhibit.plan.opening_scene()))
+  }
+
+  was_in = saved.rooms[saved.room].plan
+  App { attempts, room: exhibits.find_where(exhibit => exhibit.plan == was_in) else saved.room }
 }
 
 pub fn App.exhibit(self) -> read Exhibit { exhibits[@room] }

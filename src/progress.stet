@@ -1,0 +1,49 @@
+// What's kept between runs, and the bytes that it's saved as.
+import bytes { Bytes }
+import crc
+import ./attempt { Attempt, Step }
+import ./plan { Plan }
+
+// A room is known by its plan, so a release can change its words and its par, and lose nothing.
+pub data SavedRoom { plan: Plan, steps: List<Step>, best: Int? }
+
+pub data Progress { rooms: List<SavedRoom>, room: Size } where room < rooms.size
+
+Progress is Bytes { is_saved = true }
+
+// Why a file's contents can't be played on from.
+pub table Unreadable | message: LogLine {
+  empty              | "it's empty"
+  not_a_save         | "it isn't a save of this game"
+  damaged            | "it's been cut short or altered"
+  other_release      | "it's from a release that this one can't follow"
+}
+
+// A save is this line, then the Progress, and then a checksum of both.
+pub const heading = "floorscreen save 1\n"
+const checksum_size = 4
+
+pub fn Progress.encode(self) -> List<u8> {
+  var saved = concat([heading, bytes.encode(self)])
+  saved.put_be32(crc.crc32(0, saved))
+  saved
+}
+
+pub fn expect_heading(start: [u8]) {
+  if start.is_empty() { fail Unreadable.empty }
+  if start.starts_with(heading) { return }
+  fail if heading.bytes.starts_with(start) { Unreadable.damaged } else { Unreadable.not_a_save }
+}
+
+pub fn Progress.decode(saved: [u8]) -> Progress {
+  expect_heading(saved)
+  end = saved.size - checksum_size
+  if end < heading.size or saved.be32(end) != crc.crc32(0, saved[..end]) { fail Unreadable.damaged }
+  bytes.try_decode<Progress>(saved[heading.size..end]) else fail Unreadable.other_release
+}
+
+// Returns none if no room had this plan when the progress was saved.
+pub fn Progress.attempt_at(self, plan: Plan) -> Attempt? {
+  saved = try @rooms.first_where(room => room.plan == plan)
+  Attempt.replayed(plan.opening_scene(), saved.steps, saved.best) else fail Unreadable.other_release
+}
