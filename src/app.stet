@@ -10,6 +10,9 @@ pub table Award | mark: Str {
   in_par        | "★"
 }
 
+// What the title page says of a saved game.
+pub data Greeting { has_progress: Bool, changed_rooms: List<Size> }
+
 pub type App {
   // There's one for each room, so the player can leave a room and come back to it.
   pub readonly attempts: List<Attempt>,
@@ -17,6 +20,8 @@ pub type App {
   pub readonly shows_hint: Bool = false,
   // The help is also the title page.
   pub readonly shows_help: Bool = true,
+  // It goes with the title page, so that the help is the same as if she had never stopped.
+  pub readonly greeting: Greeting? = none,
   pub readonly asks_to_quit: Bool = false,
 } where room < attempts.size == exhibits.size
   claim every method { keeps_awards(old self, self) }
@@ -64,13 +69,18 @@ pub fn App.resumed(saved: Progress) -> App {
   // There would be nowhere to keep the progress of the extra rooms.
   if saved.rooms.size > exhibits.size { fail Unreadable.other_release }
 
-  var attempts = List<Attempt>()
-  for exhibit in exhibits {
-    attempts.push(saved.attempt_at(exhibit.plan) else Attempt.new(exhibit.plan.opening_scene()))
+  var attempts = List<Attempt>(), changed_rooms = List<Size>()
+  for room, exhibit in exhibits {
+    kept = saved.attempt_at(exhibit.plan)
+    if kept is none { changed_rooms.push(room) }
+    attempts.push(kept else Attempt.new(exhibit.plan.opening_scene()))
   }
 
   was_in = saved.rooms[saved.room].plan
-  App { attempts, room: exhibits.find_where(exhibit => exhibit.plan == was_in) else saved.room }
+  room = exhibits.find_where(exhibit => exhibit.plan == was_in) else saved.room
+  app = App { attempts, room }
+  has_progress = room != 0 or app.has_something_to_lose()
+  App { ..app, greeting: Greeting { has_progress, changed_rooms } }
 }
 
 pub fn App.exhibit(self) -> read Exhibit { exhibits[@room] }
@@ -126,7 +136,10 @@ pub fn App.restart(edit self) {
 
 pub fn App.toggle_hint(edit self) { @shows_hint = not @shows_hint }
 
-pub fn App.toggle_help(edit self) { @shows_help = not @shows_help }
+pub fn App.toggle_help(edit self) {
+  @shows_help = not @shows_help
+  @greeting = none
+}
 
 pub fn App.ask_to_quit(edit self) { @asks_to_quit = true }
 

@@ -1,5 +1,6 @@
 // The title page, which is also the help.
 import extra/tui { Frame, Run }
+import ./app { App }
 import ./grid { Direction }
 import ./looks { Look, Tone }
 import ./page
@@ -53,8 +54,9 @@ const key_width = 11
 const story_row = 2
 const lists_row = 8
 const rail_note_row = 19
+const changes_row = 22
 
-pub fn draw() -> Frame {
+pub fn draw(app: App) -> Frame {
   var frame = page.blank(page.columns, page.rows)
   page.put_centered(edit frame, 0, [Tone.strong.run("T H E   F L O O R   I S   A   S C R E E N")])
   for at, line in story.lines() { frame.put(margin, story_row + at, line, Tone.plain.style()) }
@@ -72,8 +74,24 @@ pub fn draw() -> Frame {
   }
 
   frame.put_row(keys_column, rail_note_row + rail_note.lines().size, rail_examples())
-  page.put_centered(edit frame, page.rows - 1, [Tone.good.run("Press Enter to play.")])
+  if app.greeting is some(greeting) and not greeting.changed_rooms.is_empty() {
+    page.put_centered(edit frame, changes_row, [Tone.bad.run(changes(greeting.changed_rooms))])
+  }
+
+  page.put_centered(edit frame, page.rows - 1, [Tone.good.run(invitation(app))])
   frame
+}
+
+fn invitation(app: App) -> Text {
+  if app.greeting?.has_progress != true { return "Press Enter to play." }
+  "Press Enter to carry on in room {app.room + 1}, {app.exhibit().title}."
+}
+
+fn changes(rooms: [Size]) -> Text {
+  numbers = rooms.map(room => "{room + 1}")
+  (others, last) = (numbers[..numbers.size - 1], numbers[numbers.size - 1])
+  if others.is_empty() { return "Room {last} starts afresh, since it has changed." }
+  "Rooms {others.join(", ")} and {last} start afresh, since they've changed."
 }
 
 fn leads_across(direction: Direction) -> Bool { direction is :left | :right }

@@ -9,6 +9,7 @@ import ./helpers { escapes }
 import ./looks { Look }
 import ./model { Cell, Detour, Lit, Model, RoomNumber, detour_keys }
 import ./preview { Outcome }
+import ./progress { Progress }
 import ./view
 
 type Player { app: App, session: ui.Session }
@@ -469,4 +470,38 @@ test "every capital but T does what its small letter does" {
   expect capital.press("{before}{letter.upper_ascii()}").runs()
     == small.press("{before}{letter}").runs()
   expect capital.app == small.app and capital.session.has_quit() == small.session.has_quit()
+}
+
+// The game is stopped, and started again from the bytes of its save.
+fn Player.restarted(self) -> Player {
+  app = App.resumed(Progress.decode(@app.progress().encode()))
+  Player { app, session: ui.Session.new((80, 24)) }
+}
+
+test "stopping and starting again changes nothing, however often it's done" (
+  room: RoomNumber,
+  visits: Visits,
+) {
+  set_time_limit(120s)
+  var steady = Player.new(), stopping = Player.new()
+  for keys in bursts_for(room, visits) {
+    expect stopping.press(keys).runs() == steady.press(keys).runs()
+
+    // The game opens on the title page with no hint, so she stops only where Enter leads back.
+    if steady.app.shows_help or steady.app.shows_hint { continue }
+    stopping = stopping.restarted()
+    expect stopping.press("\r").runs() == steady.press("").runs()
+    expect stopping.app == steady.app
+  }
+}
+
+test "the game starts again on the title page, with no hint and no question" {
+  var player = Player.new()
+  screen = player.press("\rnw")
+  _ = player.press(each("h", "h?", "hq"))
+  player = player.restarted()
+  title = player.press("")
+  expect title.text().contains("Press Enter to carry on in room 2, Tracking Shot.")
+  expect_legible(title)
+  expect player.press("\r").runs() == screen.runs()
 }

@@ -50,7 +50,7 @@ pub fn show(edit app: App) {
     }
 
     if not is_about_quitting { handle_keys(edit app) }
-    var shown = if app.shows_help { help.draw() } else { page.of_room(app) }
+    var shown = if app.shows_help { help.draw(app) } else { page.of_room(app) }
     if app.asks_to_quit { page.put_quit_question(edit shown) }
     ui.canvas((edit frame) => {
       frame.put_frame(0, 0, page.blank(columns, rows))
