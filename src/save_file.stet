@@ -1,0 +1,89 @@
+// The file that progress is saved in, which one running game has to itself.
+import file_details
+import io
+import system { FsError }
+import ./progress { Progress, Unreadable }
+
+pub type Problem = in_use | no_folder | rewritten | unreadable(Unreadable) | disk(FsError)
+
+pub Problem is Shown {
+  fn text(self) -> LogLine {
+    match self {
+      :in_use => "another running game is using it"
+      :no_folder => "its folder is missing"
+      :rewritten => "something else has changed the file"
+      :unreadable(why) => why.message
+      :disk(reason) => "{reason}"
+    }
+  }
+}
+
+pub type SaveFile {
+  path: Path,
+  // It's none while the folder can't be written to, and then nothing is saved.
+  lock: io.Lock?,
+  // What this game may have left in the file. There are two after a save fails, since that may
+  // have happened before or after the file was replaced.
+  versions: List<List<u8>>,
+  // After a save fails, what's read from the file may not outlast a power cut.
+  is_in_doubt: Bool = false,
+}
+
+// This is long enough for a game that was just killed, or told to end, to let go of its lock.
+const lock_wait = 500ms
+
+// Also returns the progress that's in the file, or none if that's missing. It changes nothing.
+pub fn open(path: Path) -> (SaveFile, Progress?) fails Problem {
+  // No lock is left beside something that plainly isn't a save.
+  _ = read(path)
+  lock: io.Lock? = take_lock(path) catch :disk(_) { none }
+
+  // It's read again, since another game may have saved before it let go of the lock.
+  found = read(path) else return (SaveFile { path, lock, versions: [] }, none)
+  saved = Progress.decode(found) catch why { fail Problem.unreadable(why) }
+  (SaveFile { path, lock, versions: [found] }, saved)
+}
+
+// Whatever happens, the file then holds its old contents or the new, and never a part of either.
+pub fn SaveFile.save(edit self, saved: Progress) fails Problem {
+  if @lock is none { @lock = take_lock(@path) }
+
+  (found, contents) = (read(@path), saved.encode())
+  if found is some(version) and not @versions.has(version) { fail Problem.rewritten }
+  if found == contents and not @is_in_doubt { return }
+
+  io.save(@path, contents) catch e {
+    @versions.retain(version => found == version)
+    @versions.push(contents)
+    @is_in_doubt = true
+    fail problem_of(e)
+  }
+
+  (@versions, @is_in_doubt) = ([contents], false)
+}
+
+// Each save puts a new file in the old one's place, so the lock is on another file beside it.
+fn take_lock(path: Path) -> io.Lock fails Problem {
+  io.lock("{file_details.resolve_link(path)}.lock", lock_wait) catch e {
+    fail if e.reason is :busy { Problem.in_use } else { problem_of(e) }
+  }
+}
+
+// Returns none if the file is missing. It reads only the start of one that isn't a save.
+fn read(path: Path) -> List<u8>? fails Problem {
+  {
+    file = file_details.open_regular_file(path)
+    progress.expect_heading(file.read_exact(0, progress.heading.size) else file.read_all())
+    file.read_all()
+  } catch e {
+    match e {
+      io.Error { reason: :missing, .. } => return none
+      io.Error(error) => fail problem_of(error)
+      Unreadable(why) => fail Problem.unreadable(why)
+    }
+  }
+}
+
+fn problem_of(error: io.Error) -> Problem {
+  if error.reason is :missing { :no_folder } else { :disk(error.reason) }
+}
