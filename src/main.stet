@@ -4,25 +4,37 @@
 import cli
 import io
 import screen_io { ScreenIo }
+import settings
+import tasks
 import terminal
 import extra/term_ui as ui
 import ./app { App }
+import ./autosave { Outbox, Saves }
+import ./save_file { Problem, SaveFile }
 import ./view
 
 // The Floor Is a Screen: a puzzle about a camera that films its own display.
-data Options is cli.Cli {}
+//
+// Your progress is saved as you play, in $XDG_STATE_HOME/floorscreen/progress,
+// or if that variable isn't set, in ~/.local/state/floorscreen/progress.
+// Remove that file to start over.
+data Options {
+  save: cli.File?,  // use this file instead, whose folder must exist
+  no_save: Bool,    // read and write nothing
+} where save is none or not no_save, "--save and --no-save can't both be given"
+
+Options is cli.Cli { save as "--save FILE" }
 
 // How long the program has to finish after a signal such as SIGTERM.
 const time_to_stop = 5s
 
 const screen_options = ui.Options { uses_mouse: false, uses_alt: false }
 
-// Takes over the terminal, runs the view until it ends, and then puts the terminal back.
-fn run_on_screen(edit app: App) -> ui.Ending {
+// Takes over the terminal, runs the view until it ends, and then puts the terminal back. `beside`
+// runs meanwhile, and the signals are caught until it has ended too.
+fn run_on_screen(app: App, beside: fn()) -> ui.Ending {
   (ending, received) = terminal.full_screen(time_to_stop, screen => with ScreenIo = screen.io() {
-    ui.run(edit app, screen_options, (edit draft, edit provider) => with ui.View = edit provider {
-      view.show(edit draft)
-    })
+    tasks.all(beside, () => run_view(app)).1
   })
 
   // If a signal stopped the program, it exits by that signal once main has returned.
@@ -30,10 +42,17 @@ fn run_on_screen(edit app: App) -> ui.Ending {
   ending
 }
 
-fn main() -> u8 {
-  _ = cli.read<Options>("floorscreen") catch e { return cli.report(e) }
-  var app = App.new()
-  ending = run_on_screen(edit app) catch e {
+fn run_view(take app: App) -> ui.Ending {
+  ending = ui.run(edit app, screen_options, (edit draft, edit provider) => {
+    with ui.View = edit provider { view.show(edit draft) }
+  })
+
+  Saves.ask(app.progress(), :last)
+  ending
+}
+
+fn play(app: App, beside: fn()) -> u8 {
+  ending = run_on_screen(app, beside) catch e {
     return io.report(1, "floorscreen: can't use the terminal: {e}")
   }
 
@@ -41,4 +60,38 @@ fn main() -> u8 {
     :quit => 0
     :interrupted => 130  // as a shell reports Ctrl-C
   }
+}
+
+fn play_saved(path: Path) -> u8 {
+  var (file, saved) = save_file.open(path) catch problem { return refuse(path, problem) }
+  app = if saved is some(progress) {
+    App.resumed(progress) catch why { return refuse(path, :unreadable(why)) }
+  } else {
+    App.new()
+  }
+
+  with Saves = Outbox.new(app.progress()) { play(app, () => autosave.serve(edit file)) }
+}
+
+fn refuse(path: Path, problem: Problem) -> u8 {
+  io.report(1, "floorscreen: can't use {path}: {problem}. To play without it, use --no-save.")
+}
+
+fn main() -> u8 {
+  options = cli.read<Options>("floorscreen") catch e { return cli.report(e) }
+  if options.no_save {
+    return play(App.new(), () => {})
+  }
+
+  if options.save is some(file) { return play_saved(file.path()) }
+
+  folder = settings.path("XDG_STATE_HOME/floorscreen")
+    else settings.path("HOME/.local/state/floorscreen")
+    else return io.report(
+      1,
+      "floorscreen: there's no home folder to save in. Use --save or --no-save.",
+    )
+  path: Path = "{folder}/progress"
+  io.make_folders(folder) catch e { return refuse(path, :cant_make_folder(e.reason)) }
+  play_saved(path)
 }

@@ -4,13 +4,20 @@ import io
 import system { FsError }
 import ./progress { Progress, Unreadable }
 
-pub type Problem = in_use | no_folder | rewritten | unreadable(Unreadable) | disk(FsError)
+pub type Problem =
+  | in_use
+  | no_folder
+  | cant_make_folder(FsError)
+  | rewritten
+  | unreadable(Unreadable)
+  | disk(FsError)
 
 pub Problem is Shown {
   fn text(self) -> LogLine {
     match self {
       :in_use => "another running game is using it"
       :no_folder => "its folder is missing"
+      :cant_make_folder(reason) => "its folder can't be made: {reason}"
       :rewritten => "something else has changed the file"
       :unreadable(why) => why.message
       :disk(reason) => "{reason}"

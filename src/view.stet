@@ -2,6 +2,7 @@
 import extra/term_ui as ui
 import extra/tui { Event, Key }
 import ./app { App, keeps_awards }
+import ./autosave { Saves }
 import ./help
 import ./page
 import ./scene { Action }
@@ -50,6 +51,7 @@ pub fn show(edit app: App) {
     }
 
     if not is_about_quitting { handle_keys(edit app) }
+    Saves.ask(app.progress(), :soon)
     var shown = if app.shows_help { help.draw(app) } else { page.of_room(app) }
     if app.asks_to_quit { page.put_quit_question(edit shown) }
     ui.canvas((edit frame) => {
