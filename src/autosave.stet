@@ -4,23 +4,28 @@ import ./progress { Progress }
 import ./save_file { Problem, SaveFile }
 
 // The view hands its progress to the saver through this.
-pub shared port Saves = Outbox { ask, waiting, begin, finish, problem }
+pub shared port Saves = Outbox { ask, waiting, begin, finish, is_idle, problem }
 
-// With --no-save, nothing takes from it.
+// With --no-save, it takes nothing.
 default Saves = Outbox {}
 
 const asked = tasks.Notify.new()
+
+// It's woken as each save ends, whether or not that worked.
+pub const finished = tasks.Notify.new()
 
 // The changes that come within this long of a save are saved together. That leaves most of a second
 // for the disk.
 const rest = 200ms
 
 // The last save is the one that's made as the game ends.
-pub type Urgency = soon | last
+pub type Urgency = soon | now | last
 
 pub type Outbox {
+  // It's none if there's no saver.
   latest: Progress? = none,
   waiting_for: Urgency? = none,
+  is_saving: Bool = false,
   // Why the last save that was tried failed.
   last_problem: Problem? = none,
 }
@@ -28,22 +33,42 @@ pub type Outbox {
 // `saved` is the progress that the game starts with.
 pub fn Outbox.new(take saved: Progress) -> Outbox { Outbox { latest: saved } }
 
-fn Outbox.ask(edit self, current: Progress, urgency: Urgency) {
-  if urgency is :soon and @latest == current { return }
+// Returns whether a save will be tried.
+fn Outbox.ask(edit self, current: Progress, urgency: Urgency) -> Bool {
+  if @latest is none or (urgency is :soon and @latest == current) { return false }
   (@latest, @waiting_for) = (current, urgency)
   asked.wake_all()
+  true
 }
 
 fn Outbox.waiting(self) -> Urgency? { @waiting_for }
 
 fn Outbox.begin(edit self) -> Progress {
-  @waiting_for = none
+  (@waiting_for, @is_saving) = (none, true)
   @latest else panic("a save begins only when it's been asked for")
 }
 
-fn Outbox.finish(edit self, problem: Problem?) { @last_problem = problem }
+fn Outbox.finish(edit self, problem: Problem?) {
+  (@last_problem, @is_saving) = (problem, false)
+  finished.wake_all()
+}
+
+fn Outbox.is_idle(self) -> Bool { @waiting_for is none and not @is_saving }
 
 fn Outbox.problem(self) -> Problem? { @last_problem }
+
+// Does nothing unless the progress has changed.
+pub fn save_soon(current: Progress) { _ = Saves.ask(current, :soon) }
+
+// Waits for the disk, and returns whether the progress is safely on it.
+pub fn save_now(current: Progress) -> Bool {
+  Saves.ask(current, :now)
+    and finished.wait_until(() => Saves.is_idle())
+    and Saves.problem() is none
+}
+
+// It has to be called as the game ends, since `serve` doesn't return without it.
+pub fn save_last(current: Progress) { _ = Saves.ask(current, :last) }
 
 // Saves whatever is asked for, and returns after the last save. A signal doesn't stop it.
 pub fn serve(edit file: SaveFile) {
@@ -53,7 +78,7 @@ pub fn serve(edit file: SaveFile) {
       is_last = Saves.waiting() == :last
       Saves.finish(try_to_save(edit file, Saves.begin()))
       if is_last { return }
-      _ = asked.wait_until(rest, () => Saves.waiting() == :last)
+      _ = asked.wait_until(rest, () => Saves.waiting() is some(:now | :last))
     },
   )
 }

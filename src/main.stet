@@ -47,7 +47,7 @@ fn run_view(take app: App) -> ui.Ending {
     with ui.View = edit provider { view.show(edit draft) }
   })
 
-  Saves.ask(app.progress(), :last)
+  autosave.save_last(app.progress())
   ending
 }
 

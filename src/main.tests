@@ -28,6 +28,7 @@ test "Ctrl-C isn't a success" {
 
 test "at the question, y is a success, and Ctrl-C isn't" {
   run_as_written()
+  Env.arguments = ["--no-save"]
   (answer, status) = each(("y", 0), ("\x03", 130))
   Stdin.after(1s, "\rwq")
   Stdin.after(2s, answer)
@@ -37,7 +38,9 @@ test "at the question, y is a success, and Ctrl-C isn't" {
 
 test "the terminal is put back after SIGTERM" {
   run_as_written()  // If the signal were lost, the program would rightly keep running.
-  Stdin.after(500ms, each("", "\rw", "\rwq"))
+  keys = each("", "\rw", "\rwq")
+  if keys.has('q') { Env.arguments = ["--no-save"] }  // Otherwise q wouldn't ask.
+  Stdin.after(500ms, keys)
   Signals.after(1s, :term)
   _ = main()
   expect Terminal.mode is :normal and Signals.exit_signal == :term

@@ -5,7 +5,9 @@ import server/scenarios {
   CommandResult, HostProcess, becomes_true, main_host, power_loss, read_file_bytes, remove_file,
   run_command, set_disk_fault, start_command, wait, write_file,
 }
+import ./helpers { escapes }
 import ./main
+import ./progress { Progress }
 
 with scenarios
 
@@ -57,6 +59,137 @@ fn expect_refusal(arguments: Str, file: Str, reason: Str) {
 
 fn everything_on_disk() -> (Map<Text, List<u8>>, Map<Text, Bool>) {
   main_host().edit_disk(disk => (copy disk.files, copy disk.folders))
+}
+
+// She escapes from the first room, and quits in the second. Returns the screen that she left.
+fn quit_holding_the_trolley() -> Frame {
+  game = start_on("Turn 0,")
+  press(game, "{escapes[0]}\raaaaagwdd", "Turn 9,")
+  screen = screen_of(game)
+  expect shows(game, "g let go")
+  end_with(game, "q")
+  screen
+}
+
+test "q quits at once, and the next run carries on from the same screen" {
+  at_home(() => {
+    screen = quit_holding_the_trolley()
+    game = launch()
+    expect shows(game, "carry on in room 2")
+    press(game, "\r", "★ · ·")
+    expect screen_of(game).runs() == screen.runs()
+    press(game, "wwdg" + "d".repeat(13), "You're out, in 26 turns.")
+    expect shows(game, "★ ★ ·")
+  })
+}
+
+test "a fall and a restart can be undone in a later run" {
+  at_home(() => {
+    first = start_on("Turn 0,")
+    press(first, "ddwwwd", "Turn 6,")
+    end_with(first, "rq")
+
+    second = start_on("Turn 0,")
+    press(second, "u", "Turn 6,")
+    expect shows(second, "you drop through it")
+    end_with(second, "q")
+
+    third = start_on("you drop through it")
+    press(third, "u", "Turn 5,")
+    expect shows(third, "stay safe")
+    press(third, "uuuuu", "Turn 0,")
+    screen = screen_of(third)
+    press(third, "u", "Turn 0,")
+    expect screen_of(third).runs() == screen.runs()
+  })
+}
+
+test "her best escape is kept, even with every move undone" {
+  at_home(() => {
+    first = start_on("Turn 0,")
+    press(first, " {escapes[0]}", "✓ ·")
+    end_with(first, "rq")
+
+    second = start_on("Turn 0, par 16, best 17")
+    expect shows(second, "✓ ·")
+    press(second, escapes[0], "best 16")
+    expect shows(second, "★ ·")
+    end_with(second, "u".repeat(16) + "q")
+    expect shows(start_on("Turn 0, par 16, best 16"), "★ ·")
+  })
+}
+
+test "a damaged save is refused and left as it was, and removing it starts over" {
+  at_home(() => {
+    _ = quit_holding_the_trolley()
+    whole = read_file_bytes(usual_file) else panic("it wasn't saved")
+    var altered = copy whole
+    altered[whole.size / 2] ^= 1
+    for (contents, reason) in [
+      (copy whole[..whole.size - 1], "cut short"),
+      (altered, "altered"),
+      (List<u8>(), "empty"),
+      (copy "hello".bytes, "isn't a save"),
+    ] {
+      write_file(usual_file, contents)
+      expect_refusal("", usual_file, reason)
+      expect read_file_bytes(usual_file) == contents
+    }
+
+    remove_file(usual_file)
+    game = start_on("Turn 0, par 16")
+    expect shows(game, "1. Closed Circuit           · · · · · · · · · ·")
+  })
+}
+
+test "a room that has changed since the save starts afresh, and the others keep everything" {
+  at_home(() => {
+    _ = quit_holding_the_trolley()
+
+    // This is as an earlier release would have left it, whose second bench was a cell longer.
+    var saved = Progress.decode(read_file_bytes(usual_file) else [])
+    saved.rooms[1].plan.drawing = saved.rooms[1].plan.drawing.replace("aaaaa#", "aaaaaa")
+    write_file(usual_file, saved.encode())
+
+    game = launch()
+    expect shows(game, "Room 2 starts afresh")
+    press(game, "\ru", "Turn 0, par 26")
+    press(game, "p" + "u".repeat(15), "Turn 1, par 16, best 16")
+    press(game, "u", "Turn 0, par 16, best 16")
+    expect shows(game, "★ · ·")
+    end_with(game, "q")
+    expect not shows(launch(), "afresh")
+  })
+}
+
+test "q asks if the save that it tries is the first to fail, and not if all is saved" {
+  at_home(() => {
+    first = start_on("Turn 0,")
+    press(first, "w", "Turn 1,")
+    wait(1s)
+    set_disk_fault(:full)
+    end_with(first, "q")
+
+    second = start_on("Turn 1,")
+    press(second, "wq", "Quit?")
+    set_disk_fault(:ok)
+    end_with(second, each(" q", "y"))
+    _ = start_on("Turn 2,")
+  })
+}
+
+test "q waits for a slow disk, and a move doesn't" {
+  at_home(() => {
+    game = start_on("Turn 0,")
+    set_disk_fault(:slow(1s))
+    press(game, "w", "Turn 1,")
+    press(game, "w", "Turn 2,")
+    game.type_text("q")
+    expect game.wait_for_exit(10s) == 0
+    power_loss()
+    set_disk_fault(:ok)
+    _ = start_on("Turn 2,")
+  })
 }
 
 test "Ctrl-C, a hang-up and a kill all keep her turn" {

@@ -2,7 +2,7 @@
 import extra/term_ui as ui
 import extra/tui { Event, Key }
 import ./app { App, keeps_awards }
-import ./autosave { Saves }
+import ./autosave
 import ./help
 import ./page
 import ./scene { Action }
@@ -29,11 +29,12 @@ pub fn show(edit app: App) {
 
   // **One slip never loses everything.**
   claim before ui.quit() {
-    old app.asks_to_quit or not (old app).has_something_to_lose()
+    old app.asks_to_quit or not (old app).has_something_to_lose() or autosave.save_now returned true
   }
 
   claim if (old app).has_something_to_lose() {
     ui.quit never called
+      or any autosave.save_now(saved) returned true { saved == (old app).progress() }
       or any take_answer(_, event) returned _ { event is :key(:char('y' | 'Y'), :plain) }
   }
 
@@ -51,7 +52,7 @@ pub fn show(edit app: App) {
     }
 
     if not is_about_quitting { handle_keys(edit app) }
-    Saves.ask(app.progress(), :soon)
+    autosave.save_soon(app.progress())
     var shown = if app.shows_help { help.draw(app) } else { page.of_room(app) }
     if app.asks_to_quit { page.put_quit_question(edit shown) }
     ui.canvas((edit frame) => {
@@ -69,7 +70,10 @@ fn handle_quitting(edit app: App) -> Bool {
   }
 
   if not is_pressed(:char('q')) { return false }
-  if app.has_something_to_lose() { app.ask_to_quit() } else { ui.quit() }
+
+  // The save is tried first, since one that worked a moment ago may not work now.
+  is_safe = not app.has_something_to_lose() or autosave.save_now(app.progress())
+  if is_safe { ui.quit() } else { app.ask_to_quit() }
   true
 }
 

@@ -1,4 +1,4 @@
-// A Session runs the view with no terminal.
+// A Session runs the view with no terminal. There's no saver either, as with --no-save.
 import ./board
 import ./gallery { exhibits }
 import ./helpers { escapes }
