@@ -47,6 +47,6 @@
 - A saved room is known by its drawing and its camera, so a new title or a new place in the gallery loses nothing. A changed room's old progress is dropped at the next save. A save with more rooms than the gallery has is refused.
 - `q` tries to save even if the last try failed. It doesn't write a save that's already in the file, so a full disk alone doesn't make it ask.
 - Ctrl-Z saves before it suspends the game.
-- "Not saved" stays up with the question. If the game ends with something to lose that it couldn't save, it prints a line that says so, and its status is the same.
+- "Not saved" stays up with the question. If the save that's made as the game ends fails, it prints a line that says so, and its status is the same.
 - If something else rewrites the save during play, the game leaves it alone, and says "Not saved". If it's removed during play, the next save brings it back.
 - An empty `XDG_STATE_HOME` or `HOME` counts as not set.

@@ -6,4 +6,4 @@ limits src/main.stet
   // line can name. The only paths that the game uses are the save, its lock and its folder.
   may edit anything
   may run nothing
-  only src/main, src/save_file may use files
+  only src/save_file may use files

@@ -28,7 +28,11 @@ Options is cli.Cli { save as "--save FILE" }
 // How long the program has to finish after a signal such as SIGTERM.
 const time_to_stop = 5s
 
-const screen_options = ui.Options { uses_mouse: false, uses_alt: false }
+const screen_options = ui.Options {
+  uses_mouse: false,
+  uses_alt: false,
+  redraw_on: autosave.finished,
+}
 
 // Takes over the terminal, runs the view until it ends, and then puts the terminal back. `beside`
 // runs meanwhile, and the signals are caught until it has ended too.
@@ -70,7 +74,11 @@ fn play_saved(path: Path) -> u8 {
     App.new()
   }
 
-  with Saves = Outbox.new(app.progress()) { play(app, () => autosave.serve(edit file)) }
+  with Saves = Outbox.new(app.progress()) {
+    status = play(app, () => autosave.serve(edit file))
+    problem = Saves.problem() else return status
+    io.report(status, "floorscreen: not saved to {path}: {problem}")
+  }
 }
 
 fn refuse(path: Path, problem: Problem) -> u8 {
@@ -92,6 +100,6 @@ fn main() -> u8 {
       "floorscreen: there's no home folder to save in. Use --save or --no-save.",
     )
   path: Path = "{folder}/progress"
-  io.make_folders(folder) catch e { return refuse(path, :cant_make_folder(e.reason)) }
+  save_file.make_folder(folder) catch problem { return refuse(path, problem) }
   play_saved(path)
 }

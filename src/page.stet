@@ -6,6 +6,7 @@ import ./gallery { exhibits }
 import ./grid { Direction }
 import ./looks { Look, Tone }
 import ./preview { Outcome }
+import ./save_file { Problem }
 import ./scene { Scene }
 
 pub const columns = 80
@@ -16,6 +17,8 @@ const title_row = 0
 const outcomes_row = 17
 const trolley_row = 18
 const message_row = 19
+const notice_row = 21
+const question_row = 21
 const legend_row = 22
 const keys_row = 23
 const board_gap = 2
@@ -75,8 +78,16 @@ pub fn of_room(app: App) -> Frame {
 pub fn put_quit_question(edit page: Frame) {
   page.put_frame(0, message_row, blank(columns, rows - message_row))
   for at, line in quit_question.lines() {
-    put_centered(edit page, message_row + 2 + at, [Tone.bad.run(line)])
+    put_centered(edit page, question_row + at, [Tone.bad.run(line)])
   }
+}
+
+// It has a row of its own on a room's page, and moves up to make way for the question.
+pub fn put_not_saved(edit page: Frame, app: App, problem: Problem) {
+  if app.shows_help and not app.asks_to_quit { return }
+
+  row = if app.asks_to_quit { question_row - 1 } else { notice_row }
+  put_centered(edit page, row, [Tone.bad.run("Not saved: {problem}.")])
 }
 
 // The room's name, a mark for each room of the gallery, and the counts of turns.

@@ -39,6 +39,14 @@ pub type SaveFile {
 // This is long enough for a game that was just killed, or told to end, to let go of its lock.
 const lock_wait = 500ms
 
+pub fn make_folder(folder: Path) fails Problem {
+  io.make_folders(folder) catch e {
+    // That also fails if the folder is there and can't be synced, which needn't stop the game.
+    found = io.stat(folder) catch _ { none }
+    if found?.kind != :folder { fail Problem.cant_make_folder(e.reason) }
+  }
+}
+
 // Also returns the progress that's in the file, or none if that's missing. It changes nothing.
 pub fn open(path: Path) -> (SaveFile, Progress?) fails Problem {
   // No lock is left beside something that plainly isn't a save.

@@ -2,8 +2,8 @@
 import unix
 import extra/tui { Frame }
 import server/scenarios {
-  CommandResult, HostProcess, becomes_true, main_host, power_loss, read_file_bytes, remove_file,
-  run_command, set_disk_fault, start_command, wait, write_file,
+  CommandResult, DiskFault, HostProcess, becomes_true, main_host, power_loss, read_file_bytes,
+  remove_file, run_command, set_disk_fault, start_command, wait, write_file,
 }
 import ./helpers { escapes }
 import ./main
@@ -278,5 +278,71 @@ test "--help says where the save is, and how to start over" {
     expect help.contains("XDG_STATE_HOME/floorscreen/progress")
     expect help.contains("~/.local/state/floorscreen/progress")
     expect help.contains("Remove that file to start over.")
+  })
+}
+
+// Her first move is saved, and her second isn't.
+fn unsaved_on_turn_two(fault: DiskFault = :full) -> HostProcess {
+  game = start_on("Turn 0,")
+  press(game, "w", "Turn 1,")
+  wait(1s)
+  set_disk_fault(fault)
+  press(game, "w", "Turn 2,")
+  expect becomes_true(1s, () => shows(game, "Not saved"))
+  game
+}
+
+test "when saving fails, q asks, and y leaves the last good save" {
+  at_home(() => {
+    game = unsaved_on_turn_two(each(DiskFault.full, :error))
+    press(game, "q", "Quit?")
+    expect shows(game, "Not saved")
+    end_with(game, "y")
+    expect game.stderr().contains("not saved to")
+    _ = start_on("Turn 1,")
+  })
+}
+
+test "the notice goes once a save succeeds, and q then quits at once" {
+  at_home(() => {
+    game = unsaved_on_turn_two()
+    press(game, "q", "Quit?")
+    press(game, " ", "Not saved")
+    set_disk_fault(:ok)
+    press(game, "w", "Turn 3,")
+    expect becomes_true(1s, () => not shows(game, "Not saved"))
+    end_with(game, "q")
+    expect game.stderr() == ""
+    _ = start_on("Turn 3,")
+  })
+}
+
+test "Ctrl-C and signals end a game that isn't saved, and try once more" {
+  is_mended = each(false, true)
+  status = each(129, 130, 143)
+  at_home(() => {
+    game = unsaved_on_turn_two()
+    if is_mended { set_disk_fault(:ok) }
+    match status {
+      129 => game.signal(:hup)
+      130 => game.type_text("\x03")
+      else => game.signal(:term)
+    }
+
+    expect game.wait_for_exit(50ms) == status
+    _ = start_on(if is_mended { "Turn 2," } else { "Turn 1," })
+  })
+}
+
+test "the notice gives the reason, and hides nothing in any room" {
+  at_home(() => {
+    (game, usual) = (unsaved_on_turn_two(), start_on("Turn 0,", "--no-save"))
+    press(usual, "ww", "Turn 2,")
+    for _ in 0..escapes.size {
+      var rows = screen_of(game).text().lines().map(line => copy line)
+      expect replace(edit rows[21], "").trim() == "Not saved: the disk is full."
+      expect rows.join("\n") == screen_of(usual).text()
+      for each_game in [game, usual] { press(each_game, "n", "Turn") }
+    }
   })
 }

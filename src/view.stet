@@ -2,7 +2,7 @@
 import extra/term_ui as ui
 import extra/tui { Event, Key }
 import ./app { App, keeps_awards }
-import ./autosave
+import ./autosave { Saves }
 import ./help
 import ./page
 import ./scene { Action }
@@ -55,6 +55,7 @@ pub fn show(edit app: App) {
     autosave.save_soon(app.progress())
     var shown = if app.shows_help { help.draw(app) } else { page.of_room(app) }
     if app.asks_to_quit { page.put_quit_question(edit shown) }
+    if Saves.problem() is some(problem) { page.put_not_saved(edit shown, app, problem) }
     ui.canvas((edit frame) => {
       frame.put_frame(0, 0, page.blank(columns, rows))
       frame.put_frame((columns - page.columns) / 2, (rows - page.rows) / 2, shown)
