@@ -346,3 +346,70 @@ test "the notice gives the reason, and hides nothing in any room" {
     }
   })
 }
+
+test "Ctrl-Z saves before it suspends the game" {
+  at_home(() => {
+    game = start_on("Turn 0,")
+    press(game, "w", "Turn 1,")
+    game.type_text("w\x1a")
+    wait(20ms)
+    power_loss()
+    _ = start_on("Turn 2,")
+  })
+}
+
+// The turn that the save opens on.
+fn saved_turn() -> Int {
+  game = start_on("Turn ")
+  digits = screen_of(game).text().cut_text("Turn ").1?.cut(',').0
+  game.signal(:kill)
+  digits?.to_int() else panic("no turn is shown")
+}
+
+test "after a kill or a power cut at any moment, the save lacks the last second at most" {
+  (is_power_cut, extra) = (each(false, true), each(0..10))
+  at_home(() => {
+    game = start_on("Turn 0,")
+
+    // She waits ten turns a second, on a disk that's slow enough to be caught in the middle.
+    set_disk_fault(:slow(130ms))
+    for _ in 0..20 + extra {
+      game.type_text(" ")
+      wait(100ms)
+    }
+
+    if is_power_cut { power_loss() } else { game.signal(:kill) }
+    set_disk_fault(:ok)
+    expect 10 + extra <= saved_turn() <= 20 + extra
+  })
+}
+
+test "of games that start together, just one gets the save" {
+  at_home(() => {
+    games = List.filled_by(3, _ => start_command("", has_terminal: true))
+    wait(1s)
+    expect games.count(game => game.exit_code() == 1) == 2
+    expect games.count(game => shows(game, "Press Enter")) == 1
+  })
+}
+
+test "whatever fails, the save opens, and a q that didn't ask has lost nothing" {
+  at_home(() => {
+    end_with(start_on("Turn 0,"), " q")
+    var has_quit = false
+    simulate(() => {
+      game = start_command("", has_terminal: true)
+      for keys in ["\r ", " ", " q"] {
+        wait(150ms)
+        if game.exit_code() is none { game.type_text(keys) }
+      }
+
+      has_quit = game.wait_for_exit(1s) == 0
+      if game.exit_code() is none { game.signal(:kill) }
+    })
+
+    power_loss()
+    turn = saved_turn()
+    expect if has_quit { turn == 4 } else { 1 <= turn <= 4 }
+  })
+}

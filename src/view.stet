@@ -42,6 +42,7 @@ pub fn show(edit app: App) {
   claim if old app.asks_to_quit or app.asks_to_quit { app.differs_only_in_asking(old app) }
 
   is_about_quitting = handle_quitting(edit app)
+  if not is_about_quitting { save_before_suspending(app) }
   ui.with_size((columns, rows) => {
     // She doesn't move while the player can't see the preview.
     if columns < page.columns or rows < page.rows {
@@ -76,6 +77,14 @@ fn handle_quitting(edit app: App) -> Bool {
   is_safe = not app.has_something_to_lose() or autosave.save_now(app.progress())
   if is_safe { ui.quit() } else { app.ask_to_quit() }
   true
+}
+
+// Nothing is saved while the game is suspended, which it may be until the machine goes down.
+fn save_before_suspending(app: App) {
+  ui.intercept_keys(event => {
+    if event is :key(:char('z'), :ctrl) { _ = autosave.save_now(app.progress()) }
+    false
+  })
 }
 
 // Returns false for Ctrl-C, which is left to end the game as it does at any other time.
