@@ -42,7 +42,6 @@ pub fn show(edit app: App) {
   claim if old app.asks_to_quit or app.asks_to_quit { app.differs_only_in_asking(old app) }
 
   is_about_quitting = handle_quitting(edit app)
-  if not is_about_quitting { save_before_suspending(app) }
   ui.with_size((columns, rows) => {
     // She doesn't move while the player can't see the preview.
     if columns < page.columns or rows < page.rows {
@@ -62,6 +61,9 @@ pub fn show(edit app: App) {
       frame.put_frame((columns - page.columns) / 2, (rows - page.rows) / 2, shown)
     })
   })
+
+  // This comes last, since each handler that's offered a key costs another run of the view.
+  save_before_suspending(app)
 }
 
 // Returns whether the key is q or the answer to its question, and so is to do nothing else.
@@ -81,7 +83,7 @@ fn handle_quitting(edit app: App) -> Bool {
 
 // Nothing is saved while the game is suspended, which it may be until the machine goes down.
 fn save_before_suspending(app: App) {
-  ui.intercept_keys(event => {
+  ui.on_event(event => {
     if event is :key(:char('z'), :ctrl) { _ = autosave.save_now(app.progress()) }
     false
   })
