@@ -24,6 +24,9 @@ pub type App {
   pub readonly greeting: Greeting? = none,
   pub readonly asks_to_quit: Bool = false,
 } where room < attempts.size == exhibits.size
+  claim every room in 0..@attempts.size {
+    identical(@attempts[room].opening, exhibits[room].plan.opening_scene())
+  }
   claim every method { keeps_awards(old self, self) }
   // A room keeps its state while she's in another, and her best changes only as she escapes from
   // it.
@@ -54,7 +57,18 @@ pub fn App.new() -> App {
   App { attempts: exhibits.map(exhibit => Attempt.new(exhibit.plan.opening_scene())) }
 }
 
+// The room that she's in, and every room's plan, steps and best.
+pub spec fn App.is_saved_as(self, saved: Progress) -> Bool {
+  saved.room == @room and saved.rooms.size == @attempts.size and every room in 0..@attempts.size {
+    saved.rooms[room].plan == exhibits[room].plan
+      and saved.rooms[room].steps == @attempts[room].steps
+      and saved.rooms[room].best == @attempts[room].best
+  }
+}
+
 pub fn App.progress(self) -> Progress {
+  claim @is_saved_as(result)
+
   rooms = List.filled_by(exhibits.size, room => SavedRoom {
     plan: exhibits[room].plan,
     steps: @attempts[room].steps,
@@ -66,11 +80,27 @@ pub fn App.progress(self) -> Progress {
 
 // A room that has changed since the progress was saved starts afresh.
 pub fn App.resumed(saved: Progress) -> App {
+  // **Stopping and starting again changes nothing.**
+  claim every was: App {
+    if was.is_saved_as(saved) {
+      succeeds and identical(result.attempts, was.attempts) and result.room == was.room
+    }
+  }
+
   // There would be nowhere to keep the progress of the extra rooms.
   if saved.rooms.size > exhibits.size { fail Unreadable.other_release }
 
+  proof plans_differ()
   var attempts = List<Attempt>(), changed_rooms = List<Size>()
   for room, exhibit in exhibits {
+    invariant attempts.size == room and every done in 0..room {
+      identical(attempts[done].opening, exhibits[done].plan.opening_scene())
+    }
+
+    invariant every was: App {
+      if was.is_saved_as(saved) { identical(attempts, was.attempts[..room]) }
+    }
+
     kept = saved.attempt_at(exhibit.plan)
     if kept is none { changed_rooms.push(room) }
     attempts.push(kept else Attempt.new(exhibit.plan.opening_scene()))
@@ -81,6 +111,13 @@ pub fn App.resumed(saved: Progress) -> App {
   app = App { attempts, room }
   has_progress = room != 0 or app.has_something_to_lose()
   App { ..app, greeting: Greeting { has_progress, changed_rooms } }
+}
+
+// Otherwise a save couldn't tell the rooms apart.
+proof fn plans_differ() {
+  claim every one in 0..exhibits.size {
+    every other in 0..one { exhibits[one].plan != exhibits[other].plan }
+  }
 }
 
 pub fn App.exhibit(self) -> read Exhibit { exhibits[@room] }

@@ -13,12 +13,28 @@ pub type Attempt {
   // The fewest turns that she has escaped in, which undo doesn't take away.
   pub readonly best: Int? = none,
 }
+  // Its steps lead from the opening, through each scene of its past, to the present.
+  claim @steps.size == @past.size and identical(scene_at(@past, @now, 0), @opening)
+  claim every i in 0..@steps.size {
+    leads(@steps[i], @opening, scene_at(@past, @now, i), scene_at(@past, @now, i + 1))
+  }
   claim every method { identical(@opening, old @opening) }
   // The best escape is never lost, and only changes to the turns of an escape that she's just made.
   claim every method { is_as_good(@best, old @best) }
   claim every method {
     @best == old @best or (@now.status() is :escaped and @best == @now.turn)
   }
+
+spec fn scene_at(past: [Frozen<Scene>], now: Scene, i: Int) -> Scene {
+  if 0 <= i < past.size { past[i] } else { now }
+}
+
+spec fn leads(step: Step, opening: Scene, from: Scene, to: Scene) -> Bool {
+  match step {
+    :act(action) => from.after(action) is some(next) and identical(next, to)
+    :restart => from.turn != 0 and identical(to, opening)
+  }
+}
 
 pub spec fn is_as_good(best: Int?, earlier: Int?) -> Bool {
   if earlier is some(to_match) { best is some(turns) and turns <= to_match } else { true }
@@ -41,8 +57,26 @@ pub fn Attempt.new(take opening: Scene) -> Attempt {
 
 // Takes the steps again. Returns none if one of them can't be taken.
 pub fn Attempt.replayed(take opening: Scene, steps: [Step], best: Int?) -> Attempt? {
+  claim if result is some(again) { identical(again.opening, opening) }
+
+  // **Stopping and starting again changes nothing.**
+  claim every was: Attempt {
+    if identical(was.opening, opening) and was.steps == steps and was.best == best {
+      result is some(again) and identical(again, was)
+    }
+  }
+
   var attempt = Attempt.new(opening)
-  for step in steps {
+  for at, step in steps {
+    invariant identical(attempt.opening, old opening)
+    invariant every was: Attempt {
+      if identical(was.opening, attempt.opening) and was.steps == steps {
+        attempt.steps == steps[..at]
+          and identical(attempt.past, was.past[..at])
+          and identical(attempt.now, scene_at(was.past, was.now, at))
+      }
+    }
+
     match step {
       :act(action) => attempt.act(action)
       :restart => attempt.restart()

@@ -44,6 +44,19 @@ pub fn Progress.decode(saved: [u8]) -> Progress {
 
 // Returns none if no room had this plan when the progress was saved.
 pub fn Progress.attempt_at(self, plan: Plan) -> Attempt? {
+  claim if succeeds and result is some(attempt) { identical(attempt.opening, plan.opening_scene()) }
+  claim every was: Attempt {
+    if @rooms.first_where(room => room.plan == plan) is some(kept)
+        and identical(was.opening, plan.opening_scene())
+        and was.steps == kept.steps
+        and was.best == kept.best {
+      succeeds and result is some(again) and identical(again, was)
+    }
+  }
+
   saved = try @rooms.first_where(room => room.plan == plan)
   Attempt.replayed(plan.opening_scene(), saved.steps, saved.best) else fail Unreadable.other_release
 }
+
+// **The save is safe.** Whatever is written can be read.
+pub proof fn reads_back(saved: Progress) { claim Progress.decode(saved.encode()) == saved }

@@ -49,6 +49,8 @@ pub fn make_folder(folder: Path) fails Problem {
 
 // Also returns the progress that's in the file, or none if that's missing. It changes nothing.
 pub fn open(path: Path) -> (SaveFile, Progress?) fails Problem {
+  claim never uses files except [files.read, take_lock]
+
   // No lock is left beside something that plainly isn't a save.
   _ = read(path)
   lock: io.Lock? = take_lock(path) catch :disk(_) { none }
@@ -61,6 +63,18 @@ pub fn open(path: Path) -> (SaveFile, Progress?) fails Problem {
 
 // Whatever happens, the file then holds its old contents or the new, and never a part of either.
 pub fn SaveFile.save(edit self, saved: Progress) fails Problem {
+  // **The save is safe.** It replaces only what this game has read or written.
+  claim before io.save(_, _, _) {
+    last read returned found and if found is some(version) { (old @versions).has(version) }
+  }
+
+  // It succeeds only if the progress is then in the file.
+  claim if succeeds {
+    any io.save(path, data, durable) returned _ {
+      identical(path, @path) and data == saved.encode() and durable
+    } or (last read returned found and found == saved.encode())
+  }
+
   if @lock is none { @lock = take_lock(@path) }
 
   (found, contents) = (read(@path), saved.encode())
