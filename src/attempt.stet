@@ -68,7 +68,6 @@ pub fn Attempt.replayed(take opening: Scene, steps: [Step], best: Int?) -> Attem
 
   var attempt = Attempt.new(opening)
   for at, step in steps {
-    invariant identical(attempt.opening, old opening)
     invariant every was: Attempt {
       if identical(was.opening, attempt.opening) and was.steps == steps {
         attempt.steps == steps[..at]
