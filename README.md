@@ -20,11 +20,25 @@ The room is on the left, and the next picture is on the right. In the room, `++`
 | `n`, `p` | Go to the next or the previous room |
 | Enter | Go on, after an escape |
 | `h`, `?`, `q` | Show a hint, show the help, or quit |
-| `y` | Quit, once `q` has asked. It asks if you have a mark or a move to lose, and any other key plays on |
+| `y` | Quit, once `q` has asked. It asks only if you have a mark or a move that can't be saved, and any other key plays on |
 
 Every capital but `T` does what its small letter does, so Caps Lock can be on.
 
 To try it, press Enter and type `waww` and a space. The bench is now in the view, and its copy bridges the display. Then `dwdddddddddd` takes you round the bench and out.
+
+## Saving
+The game saves as you play, and as it ends. It keeps the room that you're in, and each room's scene, turn, undos and best escape. Once you've escaped from a room, its top line shows your fewest turns.
+
+The save is the file `floorscreen/progress`, under `XDG_STATE_HOME` if that's set, and else under `~/.local/state`. **Remove that file to start over.** An empty `progress.lock` beside it keeps a second game out, and can be left there.
+
+| Option | What it does |
+|-|-|
+| `--save FILE` | Uses that file instead, with `FILE.lock` beside it. Its folder must exist |
+| `--no-save` | Reads and writes nothing |
+
+If a save fails, the room's page says "Not saved" and why, and the game tries again at each change and as it ends. It won't start on a save that it can't read, or that another game is using, or with no folder to save in. It then says why, exits with status 1, and leaves the file as it was.
+
+If a release changes a room's layout or camera, that room alone starts afresh, and the title page says so.
 
 ## What's proved
 These hold for any room, and any move that finishes without a panic.
@@ -44,15 +58,21 @@ These hold for any room, and any move that finishes without a panic.
 - Undo brings back exactly the scene before the last move or restart, and a restart after any move brings back the opening.
 - Every escape earns ✓, or ★ if it's within par, and nothing else earns either. No key takes one away, or turns a ★ into a ✓.
 - A room doesn't change while you're in another.
-- While any room has a mark, or a move or restart to undo, the game quits only if it was already asking and the answer is `y` or `Y`. That's apart from Ctrl-C and signals, which end it at once.
+- While any room has a mark, or a move or restart to undo, the game quits only if the saver has just reported that very progress as saved, or it was already asking and the answer is `y` or `Y`. That's apart from Ctrl-C and signals, which end it without asking.
 - Being asked, and answering, changes no room, mark or undo, nor the page that you're on.
+
+**Saving**
+- The bytes that are made for a save read back as the same progress.
+- In the same release, that progress is never refused, and brings back the room that you were in, and exactly each room's scene, best escape and every scene that undo could reach.
+- Opening a save changes no file but its lock.
+- A save replaces the file only after finding it missing, or holding one of the versions that the game has on record as its own. It succeeds only if it wrote and synced the new bytes, or found them there already.
 
 **The screen**
 - The forecast line has each label followed by the word for that move's own outcome.
 - In the room, a cell's glyph ends in `+` exactly when it's about to light up, in `-` when it's about to go dark, and in `:` or `)` when it stays lit. That covers cells under the rail, but not the ones that you and the trolley hide.
 - The next picture has `::` and `()` exactly where those copies will be, apart from your own cell. That has `><` exactly when waiting would drop you, for as long as you can move, and always after a fall.
 
-**Where the proofs stop.** The proofs of the screen end at the words and glyphs that are chosen, and don't follow them to their places on the page. The proofs of your progress don't say which key calls which action, apart from the answer to `q`. Handing each key to the game, and ending it on Ctrl-C or a signal, is left to the terminal library. All of them take a room as it was built, and trust a few one-line definitions, such as a place's tile and the cells that a bench covers.
+**Where the proofs stop.** The proofs of the screen end at the words and glyphs that are chosen, and don't follow them to their places on the page. The proofs of your progress don't say which key calls which action, apart from the answer to `q`. Handing each key to the game, and ending it on Ctrl-C or a signal, is left to the terminal library. The proofs of saving don't cover the task that carries progress from the screen to the file and reports back, the record of the game's own versions, or handing the file's progress to a new game. All of them take a room as it was built, and trust a few one-line definitions, such as a place's tile and the cells that a bench covers.
 
 ## What's only tested
 - That the screen shows all of this, in the right places. The tests type into the game and compare the screen with a separate, plain model of the rules: the forecast, every cell of the room and of the next picture with its colors, the dotted view and the camera's keys. They do that after every key of each room's way out, and of random detours from it.
@@ -61,8 +81,13 @@ These hold for any room, and any move that finishes without a panic.
 - That each room is built as it's drawn and can be escaped in its par, and none by just walking and waiting. Nothing checks that a par can't be beaten.
 - That each hint leads out. The tests have the moves that it describes written out, and add a wait at each place that it allows.
 - That every character and wall can be seen, in 256 colors, in 16 and in none.
-- That `q` asks on every page, or quits at once if there's nothing to lose, and that any other answer than `y` takes the question away, and leaves the screen as it was.
+- That with `--no-save`, `q` asks on every page, or quits at once if there's nothing to lose, and that any other answer than `y` takes the question away, and leaves the screen as it was.
 - That the help and the legend name the glyphs, and fit on the page.
+- That the game is saved within a second, and by `q`, Ctrl-C, Ctrl-Z, SIGTERM and a hang-up, and opens after a kill or a power cut. These tests run the whole program on a simulated machine, whose disk fills, fails and slows down. They also cover "Not saved", the options, where the file is, and two games at once.
+- That a save that's cut short, or has any one byte changed, is refused. A checksum guards against accidents, and not against forgery.
+- That the screen is the same after stopping and starting as it would have been without, and what the title page says.
+- That only a changed room starts afresh. `slow/releases.py` also builds two other releases, one with a shorter bench and one with a lower par, and opens a save in each.
+- That the built game opens 10,000 turns within two seconds. No test uses a player's own save.
 - Small and large terminals, starting, quitting, and putting the terminal back.
 
 ## What's checked at run time
