@@ -485,12 +485,13 @@ test "stopping and starting again changes nothing, however often it's done" (
   set_time_limit(120s)
   var steady = Player.new(), stopping = Player.new()
   for keys in bursts_for(room, visits) {
-    expect stopping.press(keys).runs() == steady.press(keys).runs()
+    screen = steady.press(keys).runs()
+    expect stopping.press(keys).runs() == screen
 
     // The game opens on the title page with no hint, so she stops only where Enter leads back.
     if steady.app.shows_help or steady.app.shows_hint { continue }
     stopping = stopping.restarted()
-    expect stopping.press("\r").runs() == steady.press("").runs()
+    expect stopping.press("\r").runs() == screen
     expect stopping.app == steady.app
   }
 }
