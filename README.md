@@ -64,7 +64,7 @@ These hold for any room, and any move that finishes without a panic.
 **Saving**
 - The bytes that are made for a save read back as the same progress.
 - In the same release, that progress is never refused, and brings back the room that you were in, and exactly each room's scene, best escape and every scene that undo could reach.
-- Opening a save changes no file but its lock.
+- Apart from taking its lock, opening a save only reads.
 - A save replaces the file only after finding it missing, or holding one of the versions that the game has on record as its own. It succeeds only if it wrote and synced the new bytes, or found them there already.
 
 **The screen**
@@ -72,7 +72,7 @@ These hold for any room, and any move that finishes without a panic.
 - In the room, a cell's glyph ends in `+` exactly when it's about to light up, in `-` when it's about to go dark, and in `:` or `)` when it stays lit. That covers cells under the rail, but not the ones that you and the trolley hide.
 - The next picture has `::` and `()` exactly where those copies will be, apart from your own cell. That has `><` exactly when waiting would drop you, for as long as you can move, and always after a fall.
 
-**Where the proofs stop.** The proofs of the screen end at the words and glyphs that are chosen, and don't follow them to their places on the page. The proofs of your progress don't say which key calls which action, apart from the answer to `q`. Handing each key to the game, and ending it on Ctrl-C or a signal, is left to the terminal library. The proofs of saving don't cover the task that carries progress from the screen to the file and reports back, the record of the game's own versions, or handing the file's progress to a new game. All of them take a room as it was built, and trust a few one-line definitions, such as a place's tile and the cells that a bench covers.
+**Where the proofs stop.** The proofs of the screen end at the words and glyphs that are chosen, and don't follow them to their places on the page. The proofs of your progress don't say which key calls which action, apart from the answer to `q`. Handing each key to the game, and ending it on Ctrl-C or a signal, is left to the terminal library. The proofs of saving don't cover the task that carries progress from the screen to the file and reports back, the reading and locking of the file, the record of the game's own versions, or handing the file's progress to a new game. All of them take a room as it was built, and trust a few one-line definitions, such as a place's tile and the cells that a bench covers.
 
 ## What's only tested
 - That the screen shows all of this, in the right places. The tests type into the game and compare the screen with a separate, plain model of the rules: the forecast, every cell of the room and of the next picture with its colors, the dotted view and the camera's keys. They do that after every key of each room's way out, and of random detours from it.
