@@ -1,8 +1,7 @@
 # Notes
 
 ## Open questions about the spec
-- Is "best 17" shown with `--no-save`, which "plays as today"? It is, since the ticket gives that line no exception.
-- Should a game start on a save that it can read, in a folder that it can't write? It does, and says "Not saved", since the ticket's reasons for not starting don't include that.
+- Should a move that could only be redone count as something to lose? It doesn't, since every other key is to do what it did, and `wuq` was to quit at once. It's saved like the rest. But if that fails, or with `--no-save`, `q` drops it without asking when no room has a mark or anything to undo.
 
 ## Rules that must always hold
 1. **The copy is exact.** Each display cell shows just what its source cell held the turn before, so no copy outlasts its source by more than a turn.
@@ -13,8 +12,10 @@
 6. **No mistake is final.** Undo puts back exactly what was there, even after a fall or a restart.
 7. **One slip never loses everything.** `q` never loses a mark or a move without asking first. While one isn't saved, no key but Ctrl-C ends the game, except `y` or `Y` straight after the question.
 8. **Being asked, and not quitting, changes nothing.** Every room, mark and undo is as it was.
-9. **Stopping and starting again changes nothing.** Once I'm past the title page, every key does just what it would have done had I never stopped, undo included. Only a hint that was showing is put away.
+9. **Stopping and starting again changes nothing.** Once I'm past the title page, every key does just what it would have done had I never stopped, undo and redo included. Only a hint that was showing is put away.
 10. **The save is safe.** The game never destroys progress that it couldn't read, and never leaves a save that it can't open.
+11. **Redo takes back undo.** Undoing and then redoing, as many times each, puts back exactly what was there, with its turn and colors. A `u` that had nothing to undo doesn't count.
+12. **Redo invents nothing.** It only ever brings back a scene that I really had, in that room.
 
 ## Other rules
 - Bare floor, walls and doors film as darkness.
@@ -27,8 +28,12 @@
 - The trolley and its rail are overhead, so they block nothing and aren't filmed. Walking off the rail lets go of the trolley.
 - Some cameras have no rail, and some don't swivel.
 - A fall stops the room until she undoes it or restarts. It isn't prevented, and undo has no limit.
+- Redo brings back a move, a fall, an escape or a restart. It adds no turn, changes no mark or best, and can be undone again.
+- Each room has its own moves to redo. A new move there ends them, even if it's the one that was undone, and so does a restart. A blocked move doesn't, nor does `r` on turn 0, a hint, the help or a visit to another room.
+- While there's something to redo, the room's page says how many times, as in "i redo 3", whether she's standing, fallen or out. That hides and moves nothing else.
 - Every room is open from the start, and keeps its state while she's in another.
 - An escape earns ✓, or ★ if it's within par. Undo doesn't take that away.
+- A room's top line shows her best escape with `--no-save` too.
 - A hint works when it's followed, so it says where to wait, or which way to turn, if that matters.
 - A room may have other ways out than its hint's, as Pinwheel has. Par is the shortest known route, and needs no search in the tests.
 - A copy's color says how many times it's been copied on the way to its cell, and has no effect on play. There are five colors, which repeat, so a frozen picture keeps changing color.
@@ -45,6 +50,8 @@
 - In a terminal that's too small for the preview, the game takes no key but quit and the answer to its question.
 - The title page names the room to carry on in if there's something to lose, or she's in any room but the first. The help that `?` brings back doesn't name it, or the rooms that start afresh.
 - A saved room is known by its drawing and its camera, so a new title or a new place in the gallery loses nothing. A changed room's old progress is dropped at the next save. A save with more rooms than the gallery has is refused.
+- The game starts on a save that it can read in a folder that it can't write, and says "Not saved".
+- A save from before there was redo opens with nothing to redo.
 - `q` tries to save even if the last try failed. It doesn't write a save that's already in the file, so a full disk alone doesn't make it ask.
 - Ctrl-Z saves before it suspends the game.
 - "Not saved" stays up with the question. If the save that's made as the game ends fails, it prints a line that says so, and its status is the same.
