@@ -57,11 +57,12 @@ pub fn App.new() -> App {
   App { attempts: exhibits.map(exhibit => Attempt.new(exhibit.plan.opening_scene())) }
 }
 
-// The room that she's in, and every room's plan, steps and best.
+// The room that she's in, and every room's plan, steps, undos and best.
 pub spec fn App.is_saved_as(self, saved: Progress) -> Bool {
   saved.room == @room and saved.rooms.size == @attempts.size and every room in 0..@attempts.size {
     saved.rooms[room].plan == exhibits[room].plan
       and saved.rooms[room].steps == @attempts[room].steps
+      and saved.rooms[room].undone == @attempts[room].undone
       and saved.rooms[room].best == @attempts[room].best
   }
 }
@@ -72,6 +73,7 @@ pub fn App.progress(self) -> Progress {
   rooms = List.filled_by(exhibits.size, room => SavedRoom {
     plan: exhibits[room].plan,
     steps: @attempts[room].steps,
+    undone: @attempts[room].undone,
     best: @attempts[room].best,
   })
 

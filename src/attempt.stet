@@ -1,4 +1,4 @@
-// The player's progress in one room, with every earlier scene kept for undo.
+// The player's progress in one room, with its scenes kept for undo and redo.
 import ./scene { Action, Scene }
 
 // Something that she did, which an undo can take back.
@@ -7,27 +7,25 @@ pub type Step = act(Action) | restart
 pub type Attempt {
   pub readonly opening: Frozen<Scene>,
   pub readonly now: Frozen<Scene>,
-  past: List<Frozen<Scene>> = [],
-  // What led on from each scene of the past. They're all that's needed to bring those scenes back.
+  // Her past, then the present, and then the scenes that she has undone.
+  scenes: List<Frozen<Scene>>,
+  // What led from each scene to the next. They're all that's needed to bring those scenes back.
   pub readonly steps: List<Step> = [],
+  // How many of the last steps she has undone, and so could redo.
+  pub readonly undone: Size = 0,
   // The fewest turns that she has escaped in, which undo doesn't take away.
   pub readonly best: Int? = none,
 }
-  // Its steps lead from the opening, through each scene of its past, to the present.
-  claim @steps.size == @past.size and identical(scene_at(@past, @now, 0), @opening)
-  claim every i in 0..@steps.size {
-    leads(@steps[i], @opening, scene_at(@past, @now, i), scene_at(@past, @now, i + 1))
-  }
+  // Its steps lead from the opening through each of its scenes, one of which is the present.
+  claim @scenes.size == @steps.size + 1 and identical(@scenes[0], @opening)
+  claim @undone <= @steps.size and identical(@scenes[@steps.size - @undone], @now)
+  claim every i in 0..@steps.size { leads(@steps[i], @opening, @scenes[i], @scenes[i + 1]) }
   claim every method { identical(@opening, old @opening) }
   // The best escape is never lost, and only changes to the turns of an escape that she's just made.
   claim every method { is_as_good(@best, old @best) }
   claim every method {
     @best == old @best or (@now.status() is :escaped and @best == @now.turn)
   }
-
-spec fn scene_at(past: [Frozen<Scene>], now: Scene, i: Int) -> Scene {
-  if 0 <= i < past.size { past[i] } else { now }
-}
 
 spec fn leads(step: Step, opening: Scene, from: Scene, to: Scene) -> Bool {
   match step {
@@ -40,28 +38,36 @@ pub spec fn is_as_good(best: Int?, earlier: Int?) -> Bool {
   if earlier is some(to_match) { best is some(turns) and turns <= to_match } else { true }
 }
 
-pub fn Attempt.has_past(self) -> Bool { not @past.is_empty() }
+// The steps that she has taken and not undone.
+fn Attempt.done(self) -> Size { @steps.size - @undone }
+
+spec fn Attempt.past(self) -> [Frozen<Scene>] { @scenes[..@done()] }
+
+pub fn Attempt.has_past(self) -> Bool { @done() > 0 }
 
 // Its past is every scene of `earlier`, so it's just one undo away from that.
 pub spec fn Attempt.follows(self, earlier: Attempt) -> Bool {
-  identical(@past, earlier.past + [earlier.now])
+  identical(@past(), earlier.past() + [earlier.now])
 }
 
 pub fn Attempt.new(take opening: Scene) -> Attempt {
   claim identical(result.opening, opening) and identical(result.now, opening)
-  claim result.best is none and result.past.is_empty()
+  claim result.best is none and result.steps.is_empty()
 
   first = Frozen.of(opening)
-  Attempt { opening: first, now: first }
+  Attempt { opening: first, now: first, scenes: [first] }
 }
 
-// Takes the steps again. Returns none if one of them can't be taken.
-pub fn Attempt.replayed(take opening: Scene, steps: [Step], best: Int?) -> Attempt? {
+// Takes the steps again, and undoes the last `undone` of them. Returns none if that can't be done.
+pub fn Attempt.replayed(take opening: Scene, steps: [Step], undone: Size, best: Int?) -> Attempt? {
   claim if result is some(again) { identical(again.opening, opening) }
 
   // **Stopping and starting again changes nothing.**
   claim every was: Attempt {
-    if identical(was.opening, opening) and was.steps == steps and was.best == best {
+    if identical(was.opening, opening)
+        and was.steps == steps
+        and was.undone == undone
+        and was.best == best {
       result is some(again) and identical(again, was)
     }
   }
@@ -71,8 +77,8 @@ pub fn Attempt.replayed(take opening: Scene, steps: [Step], best: Int?) -> Attem
     invariant every was: Attempt {
       if identical(was.opening, attempt.opening) and was.steps == steps {
         attempt.steps == steps[..at]
-          and identical(attempt.past, was.past[..at])
-          and identical(attempt.now, scene_at(was.past, was.now, at))
+          and attempt.undone == 0
+          and identical(attempt.scenes, was.scenes[..at + 1])
       }
     }
 
@@ -82,14 +88,15 @@ pub fn Attempt.replayed(take opening: Scene, steps: [Step], best: Int?) -> Attem
     }
   }
 
-  if attempt.steps != steps { return none }
+  if attempt.steps != steps or undone > steps.size { return none }
+  attempt.set_undone(undone)
   Attempt { ..attempt, best }
 }
 
 pub fn Attempt.act(edit self, action: Action) {
   // The game follows the rules that the preview does, and a move that's refused changes nothing.
   claim if (old @now).after(action) is some(next) {
-    identical(@now, next) and identical(@past, old @past + [old @now])
+    identical(@now, next) and @follows(old self) and @undone == 0
   } else {
     identical(self, old self)
   }
@@ -102,9 +109,8 @@ pub fn Attempt.act(edit self, action: Action) {
   }
 
   next = @now.after(action) else return
-  if next.status() is :escaped { @best = min(next.turn, @best else next.turn) }
-  @past.push(replace(edit @now, Frozen.of(next)))
-  @steps.push(:act(action))
+  @add_step(:act(action), Frozen.of(next))
+  if @now.status() is :escaped { @best = min(@now.turn, @best else @now.turn) }
 }
 
 // A restart can be undone like a move.
@@ -113,23 +119,39 @@ pub fn Attempt.restart(edit self) {
   claim if old @now.turn == 0 {
     identical(self, old self)
   } else {
-    identical(@now, @opening) and identical(@past, old @past + [old @now])
+    identical(@now, @opening) and @follows(old self) and @undone == 0
   }
 
   if @now.turn == 0 { return }
-  @past.push(replace(edit @now, @opening))
-  @steps.push(:restart)
+  @add_step(:restart, @opening)
+}
+
+// A new step ends what could be redone.
+fn Attempt.add_step(edit self, step: Step, take next: Frozen<Scene>) {
+  proved require leads(step, @opening, @now, next)
+
+  done = @done()
+  @steps.truncate(done)
+  @scenes.truncate(done + 1)
+  @steps.push(step)
+  @scenes.push(next)
+  (@now, @undone) = (next, 0)
 }
 
 pub fn Attempt.undo(edit self) {
   // **No mistake is final.**
   claim @best == old @best
-  claim if (old @past).is_empty() {
-    identical(self, old self)
-  } else {
-    identical(@past + [@now], old @past)
-  }
+  claim if (old self).has_past() { (old self).follows(self) } else { identical(self, old self) }
 
-  @now = @past.pop() else return
-  _ = @steps.pop()
+  if @has_past() { @set_undone(@undone + 1) }
+}
+
+pub fn Attempt.redo(edit self) {
+  if @undone > 0 { @set_undone(@undone - 1) }
+}
+
+fn Attempt.set_undone(edit self, undone: Size) {
+  require undone <= @steps.size
+
+  (@now, @undone) = (@scenes[@steps.size - undone], undone)
 }

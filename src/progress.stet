@@ -5,7 +5,13 @@ import ./attempt { Attempt, Step }
 import ./plan { Plan }
 
 // A room is known by its plan, so a release can change its words and its par, and lose nothing.
-pub data SavedRoom { plan: Plan, steps: List<Step>, best: Int? }
+pub data SavedRoom {
+  plan: Plan,
+  steps: List<Step>,
+  // How many of the last steps she has undone. A save from before there was redo has no such steps.
+  undone: Size = 0,
+  best: Int?,
+}
 
 pub data Progress { rooms: List<SavedRoom>, room: Size } where room < rooms.size
 
@@ -49,13 +55,15 @@ pub fn Progress.attempt_at(self, plan: Plan) -> Attempt? {
     if @rooms.first_where(room => room.plan == plan) is some(kept)
         and identical(was.opening, plan.opening_scene())
         and was.steps == kept.steps
+        and was.undone == kept.undone
         and was.best == kept.best {
       succeeds and result is some(again) and identical(again, was)
     }
   }
 
   saved = try @rooms.first_where(room => room.plan == plan)
-  Attempt.replayed(plan.opening_scene(), saved.steps, saved.best) else fail Unreadable.other_release
+  Attempt.replayed(plan.opening_scene(), saved.steps, saved.undone, saved.best)
+    else fail Unreadable.other_release
 }
 
 // **The save is safe.** Whatever is written can be read.

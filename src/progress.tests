@@ -70,3 +70,16 @@ test "progress that this release couldn't keep is refused" {
   stranger.rooms[0].steps.push(:act(:wait))  // She's already out.
   expect App.resumed(stranger) fails :other_release
 }
+
+test "a save that has undone more steps than it took is refused" {
+  var progress = sample()
+  progress.rooms[1].undone = 10
+  expect App.resumed(progress) fails :other_release
+}
+
+// The last release without redo wrote this, after the sample's keys, another move and an undo.
+const before_redo: [u8] = embed "before_redo.save"
+
+test "a save from before there was redo opens, with nothing to redo" {
+  expect App.resumed(Progress.decode(before_redo)).progress() == sample()
+}
