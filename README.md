@@ -17,6 +17,7 @@ The room is on the left, and the next picture is on the right. In the room, `++`
 | `g` | Take hold of the trolley that you're under, or let go |
 | `t`, `T` | Turn its view a quarter clockwise, or counterclockwise |
 | `u` or Backspace, `r` | Undo, or restart the room |
+| `i` | Redo what you undid. The page counts what's left, as in "i redo 3", until a new move or a restart in that room ends it |
 | `n`, `p` | Go to the next or the previous room |
 | Enter | Go on, after an escape |
 | `h`, `?`, `q` | Show a hint, show the help, or quit |
@@ -27,7 +28,7 @@ Every capital but `T` does what its small letter does, so Caps Lock can be on.
 To try it, press Enter and type `waww` and a space. The bench is now in the view, and its copy bridges the display. Then `dwdddddddddd` takes you round the bench and out.
 
 ## Saving
-The game saves as you play, and as it ends. It keeps the room that you're in, and each room's scene, turn, undos and best escape. Once you've escaped from a room, its top line shows your fewest turns.
+The game saves as you play, and as it ends. It keeps the room that you're in, and each room's scene, turn, undos, redos and best escape. Once you've escaped from a room, its top line shows your fewest turns.
 
 The save is the file `floorscreen/progress`, under `XDG_STATE_HOME` if that's set, and else under `~/.local/state`. **Remove that file to start over.** An empty `progress.lock` beside it keeps a second game out, and can be left there.
 

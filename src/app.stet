@@ -163,6 +163,8 @@ pub fn App.undo(edit self) {
   @attempts[@room].undo()
 }
 
+pub fn App.redo(edit self) { @attempts[@room].redo() }
+
 pub fn App.restart(edit self) {
   claim if (old @attempts)[@room].now.turn == 0 {
     identical(self, old self)

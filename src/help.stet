@@ -35,7 +35,7 @@ const keys: List<(Text, Text)> = [
   ("space", "wait a turn"),
   ("g", "take hold of the trolley"),
   ("t T", "turn the view, or back"),
-  ("u", "undo"),
+  ("u i", "undo, or redo"),
   ("r", "restart the room"),
   ("n p", "next or previous room"),
   ("h", "a hint"),

@@ -16,6 +16,7 @@ pub const rows = 24
 const title_row = 0
 const outcomes_row = 17
 const trolley_row = 18
+const redo_row = 18
 const message_row = 19
 const notice_row = 21
 const question_row = 21
@@ -67,6 +68,7 @@ pub fn of_room(app: App) -> Frame {
     put_centered(edit page, trolley_row, key_runs(trolley_keys(scene)))
   }
 
+  put_redo_key(edit page, app.attempt().undone)
   (text, tone) = message(app)
   for at, line in text.lines() { put_centered(edit page, message_row + at, [tone.run(line)]) }
   put_centered(edit page, legend_row, legend_runs())
@@ -141,6 +143,14 @@ fn trolley_keys(scene: Scene) -> List<(Text, Text)> {
   }
 
   keys
+}
+
+// The row of keys is full, so this goes at the right edge, clear of the camera's keys.
+fn put_redo_key(edit page: Frame, times: Size) {
+  if times == 0 { return }
+
+  runs = key_runs([("i", "redo {times}")])
+  page.put_row(columns - tui.row_width(runs), redo_row, runs)
 }
 
 fn key_runs(keys: [(Text, Text)]) -> List<Run> {

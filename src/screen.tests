@@ -192,9 +192,11 @@ test "the screen is true on any detour" (room: RoomNumber, from: u8, detour: Det
 }
 
 // A plain model of a whole evening in the gallery. Each room has its scenes so far, with the
-// present one last, and the turns that each escape took.
+// present one last, the scenes that were undone, with the latest undo last, and the turns that each
+// escape took.
 type Evening {
   histories: List<List<Model>>,
+  undone: List<List<Model>>,
   escapes: List<List<Int>>,
   room: Size = 0,
   shows_help: Bool = true,
@@ -204,6 +206,7 @@ type Evening {
 fn Evening.new() -> Evening {
   Evening {
     histories: exhibits.map(exhibit => List.filled(1, Model(exhibit.plan))),
+    undone: List.filled(exhibits.size, List<Model>()),
     escapes: List.filled(exhibits.size, List<Int>()),
   }
 }
@@ -222,8 +225,15 @@ fn Evening.press(edit self, key: Char) {
     'h' => @shows_hint = not @shows_hint
     'n' => @room = (@room + 1) % 10
     'p' => @room = (@room + 9) % 10
-    'u' => if @histories[@room].size > 1 { _ = @histories[@room].pop() }
-    'r' => if now.turns_taken > 0 { @histories[@room].push(Model(exhibits[@room].plan)) }
+    'u' => if @histories[@room].size > 1 {
+      _ = @histories[@room].pop()
+      @undone[@room].push(now)
+    }
+    'i' => if @undone[@room].pop() is some(scene) { @histories[@room].push(scene) }
+    'r' => if now.turns_taken > 0 {
+      @histories[@room].push(Model(exhibits[@room].plan))
+      @undone[@room].clear()
+    }
     '\r' => if now.outcome() is :escapes {
       ahead = List.filled_by(10, count => (was_in + count) % 10)
       @room = ahead.first_where(room => @escapes[room].is_empty()) else was_in
@@ -231,6 +241,7 @@ fn Evening.press(edit self, key: Char) {
     else => if now.after(key) is some(next) {
       if next.outcome() is :escapes { @escapes[@room].push(next.turns_taken) }
       @histories[@room].push(next)
+      @undone[@room].clear()
     }
   }
 
@@ -255,6 +266,13 @@ fn Evening.message(self) -> Text {
   }
 }
 
+// The count after "i redo", if the page has one.
+fn redos_offered(screen: Frame) -> Int? {
+  text = screen.text()
+  rest = try text.cut_text("i redo").1
+  rest.cut('\n').0.trim().to_int() else panic("it doesn't say how many times")
+}
+
 fn expect_evening(screen: Frame, evening: Evening) {
   text = screen.text()
   expect text.contains("Press Enter to play.") == evening.shows_help
@@ -267,6 +285,9 @@ fn expect_evening(screen: Frame, evening: Evening) {
   expect text.lines()[0].words().list().join(" ")
     == "{evening.room + 1}. {exhibit.title} {marks} {counts}"
   expect text.contains(evening.message())
+
+  redos = evening.undone[evening.room].size
+  expect redos_offered(screen) == if redos == 0 { none } else { redos }
 
   // Her own room's mark is the highlighted one.
   title = cells_of(screen.runs()[0]).filter(cell => cell.0 is '·' | '✓' | '★')
@@ -283,9 +304,9 @@ fn spend_evening(bursts: [Text]) {
   }
 }
 
-const evening_keys = "uurrnp\r\rh?wasd gtT"
+const evening_keys = "uuuiirrnp\r\rh?wasd gtT"
 
-type Visit = press(u8) | escape_in_par | escape_late
+type Visit = press(u8) | escape_in_par | escape_late | go_back(u8) | go_forward(u8)
 type Visits = List<Visit> where it.size <= 16
 
 fn bursts_for(room: RoomNumber, visits: Visits) -> List<Text> {
@@ -296,13 +317,15 @@ fn bursts_for(room: RoomNumber, visits: Visits) -> List<Text> {
       :press(number) => "{Char(evening_keys[Int(number) % evening_keys.size])}"
       :escape_in_par => "r{escapes[evening.room]}"
       :escape_late => "r {escapes[evening.room]}"
+      :go_back(times) => "u".repeat(Int(times) % 20)
+      :go_forward(times) => "i".repeat(Int(times) % 20)
     })
   }
 
   bursts
 }
 
-test "undo, restarts, other rooms and the help lose nothing, in any order" (
+test "undo, redo, restarts, other rooms and the help lose nothing, in any order" (
   room: RoomNumber,
   visits: Visits,
 ) {
@@ -450,8 +473,9 @@ test "q asks just when there's something to lose, and only y then quits" (
 }
 
 test "on every page, any other key only takes the question away" {
-  // She's standing, fallen, out, at the ending, reading a hint, or reading the help.
-  keys = each("w", "wwwddd", escapes[0], escapes.join("\r"), "wh", "w?")
+  // She's standing, fallen, out, at the ending, reading a hint, or reading the help, or she could
+  // redo.
+  keys = each("w", "wwu", "wwwddd", escapes[0], escapes.join("\r"), "wh", "w?")
   expect_careful_quit("\r{keys}", each((80, 24), (60, 20)), all_keys)
 }
 
@@ -462,9 +486,9 @@ test "with something to lose, no single key ends the game" {
 }
 
 test "every capital but T does what its small letter does" {
-  // She's at the title, at the start, standing, fallen, out, under a trolley, reading the help, or
-  // being asked whether to quit.
-  before = each("", "\r", "\rww", "\rwwwddd", "\r{escapes[0]}", "\rppppss", "\rw?", "\rwq")
+  // She's at the title, at the start, standing, able to redo, fallen, out, under a trolley, reading
+  // the help, or being asked whether to quit.
+  before = each("", "\r", "\rww", "\rwwu", "\rwwwddd", "\r{escapes[0]}", "\rppppss", "\rw?", "\rwq")
   letter = each("abcdefghijklmnopqrsuvwxyz".char_list())
   var small = Player.new(), capital = Player.new()
   expect capital.press("{before}{letter.upper_ascii()}").runs()
@@ -505,4 +529,100 @@ test "the game starts again on the title page, with no hint and no question" {
   expect title.text().contains("Press Enter to carry on in room 2, Tracking Shot.")
   expect_legible(title)
   expect player.press("\r").runs() == screen.runs()
+}
+
+// Types the keys, and expects this turn, and this count of redos if any.
+fn Player.reach(edit self, keys: Str, turn: Int, redos: Int? = none) -> Frame {
+  screen = @press(keys)
+  expect screen.text().contains("Turn {turn},") and redos_offered(screen) == redos
+  screen
+}
+
+test "i takes back each undo, and then does nothing" {
+  var player = Player.new()
+  before = player.reach("\rwaww", 4)
+  _ = player.reach("uuu", 1, redos: 3)
+  _ = player.reach("i", 2, redos: 2)
+  expect player.reach("ii", 4).runs() == before.runs()
+  expect player.press("i").runs() == before.runs()
+  _ = player.reach("u", 3, redos: 1)
+}
+
+test "i brings back a fall and a restart" {
+  var player = Player.new()
+  expect player.reach("\rddwwwd", 6).text().contains("you drop through it")
+  expect player.reach("ruu", 5, redos: 2).text().contains("stay safe")
+  fall = player.reach("i", 6, redos: 1)
+  expect fall.text().contains("you drop through it")
+  _ = player.reach("i", 0)
+  expect player.press("u").runs() == fall.runs()
+}
+
+test "a new move ends what could be redone, even if it's the one that was undone" {
+  var player = Player.new()
+  screen = player.reach("\rwawuua", 2)
+  expect player.press("i").runs() == screen.runs()
+}
+
+test "a restart ends what could be redone" {
+  var player = Player.new()
+  _ = player.reach("\rwawuur", 0)
+  _ = player.reach("u", 1, redos: 1)
+}
+
+test "a blocked move, r on turn 0, a hint and the help leave what could be redone" {
+  var player = Player.new()
+  _ = player.reach("\rwu", 0, redos: 1)
+  expect player.reach("grh?i?", 0, redos: 1).text().contains("Walk into the bench to push it.")
+  _ = player.reach("I", 1)
+}
+
+test "each room has its own moves to redo" {
+  var player = Player.new()
+  expect player.reach("\rwawuun", 0).text().contains("2. Tracking Shot")
+  _ = player.reach("aau", 1, redos: 1)
+  expect player.reach("p", 1, redos: 2).text().contains("1. Closed Circuit")
+  _ = player.reach("ii", 3)
+  expect player.reach("ni", 2).text().contains("2. Tracking Shot")
+}
+
+test "i brings back an escape, with the same star and best" {
+  var player = Player.new()
+  top = player.reach("\rwawwdwdddddddddd" + "u".repeat(16), 0, redos: 16).text()
+  expect top.contains("★ ·") and top.contains("Turn 0, par 16, best 16")
+  out = player.reach("i".repeat(16), 16).text()
+  expect out.contains("You're out, in 16 turns.")
+  expect out.contains("★ ·") and out.contains("par 16, best 16")
+  expect player.press("\r").text().contains("2. Tracking Shot")
+}
+
+test "redo is offered beside the camera's keys, and brings back a turn of the view" {
+  var player = Player.new()
+  text = player.reach("\rnnaaawdsddwdddtu", 12, redos: 1).text()
+  expect ["@↑", "stay safe", "t turn the view", "T turn it back"].all(part => text.contains(part))
+  expect player.reach("i", 13).text().contains("@→")
+  expect player.press("wdddddddddd").text().contains("You're out, in 24 turns.")
+}
+
+test "the offer to redo covers only blank cells, and moves nothing" {
+  // She's at a bolted camera, holding one that swivels, or in the tallest room with its hint.
+  keys = each("wwwwwwdd", "ppwwwwddg", "ph")
+  var plain = Player.new(), offered = Player.new()
+  _ = (plain.press("\r{keys}"), offered.press("\r{keys}"))
+  for _ in 0..1000 { offered.app.act(:wait) }
+  for _ in 0..1000 { offered.app.undo() }
+
+  (before, after) = (plain.press(""), offered.press(""))
+  var added = ""
+  for y, row in after.runs() {
+    was = cells_of(before.runs()[y])
+    for x, cell in cells_of(row) {
+      if cell == was[x] { continue }
+      expect was[x].0 == ' '
+      added.push_char(cell.0)
+    }
+  }
+
+  expect added.trim() == "i redo 1000"
+  expect_legible(after)
 }

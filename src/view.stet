@@ -119,6 +119,7 @@ fn handle_room_keys(edit app: App) {
   }
 
   if is_pressed(:char('u')) or is_backspace_pressed() { app.undo() }
+  if is_pressed(:char('i')) { app.redo() }
   if is_pressed(:char('r')) { app.restart() }
   if is_pressed(:char('h')) { app.toggle_hint() }
   if is_pressed(:char('n')) { app.change_room(1) }

@@ -12,6 +12,12 @@ fn screen_after(keys: Str) -> Text {
   render(edit session, edit app)
 }
 
+// The screen without the offer of just one redo, which it has to have.
+fn less_one_redo(screen: Str) -> Text {
+  expect screen.contains("i redo 1\n")
+  screen.replace("i redo 1\n", "\n").lines().map(line => line.trim_end()).join("\n")
+}
+
 fn render(edit session: ui.Session, edit app: App) -> Text {
   session.render((edit provider) => with ui.View = edit provider { show(edit app) }).text()
 }
@@ -75,7 +81,7 @@ test "the rail is drawn, and the trolley shows which way the camera faces" {
 }
 
 test "u and Backspace undo, and r restarts" {
-  expect screen_after(each("wwwdddu", "wwwddd\x7f")) == screen_after("wwwdd")
+  expect less_one_redo(screen_after(each("wwwdddu", "wwwddd\x7f"))) == screen_after("wwwdd")
   expect screen_after("wwwdddr") == screen_after("")
 }
 
@@ -261,8 +267,10 @@ test "a terminal that's too small takes no key but quit" {
   var app = App.new(), session = ui.Session.new(each((79, 24), (80, 23)))
   app.toggle_help()
   app.act(:wait)
+  app.act(:wait)
+  app.undo()
   before = copy app
-  session.send_keys(each(" ", "u", "r", "n", "p", "h", "?"))
+  session.send_keys(each(" ", "u", "i", "r", "n", "p", "h", "?"))
   _ = render(edit session, edit app)
   expect app == before and not session.has_quit()
   session.send_keys("qy")
@@ -308,7 +316,7 @@ test "the help explains the view on walls and on the display, a fall, and the ra
 }
 
 test "Backspace undoes on a terminal that sends it as Ctrl-H" {
-  expect screen_after("wwwddd\x08") == screen_after("wwwdd")
+  expect less_one_redo(screen_after("wwwddd\x08")) == screen_after("wwwdd")
 }
 
 test "a key works like its letter in each form that terminals send it" {
@@ -407,4 +415,8 @@ test "once she has escaped from a room, its top line has her fewest turns" {
     ("{escapes[0]}n", "Turn 0, par 26"),
   )
   expect screen_after(keys).lines()[0].ends_with(counts)
+}
+
+test "the help lists the key for redo" {
+  expect screen_after("?").contains("u i        undo, or redo")
 }
