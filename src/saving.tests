@@ -104,6 +104,44 @@ test "a fall and a restart can be undone in a later run" {
   })
 }
 
+test "what was undone can be redone in a later run, in each room" {
+  at_home(() => {
+    first = start_on("Turn 0,")
+    press(first, "ddwwwd", "you drop through it")
+    fall = screen_of(first)
+    press(first, "ruunaau", "i redo 1")
+    end_with(first, "q")
+
+    second = start_on("i redo 1")
+    press(second, "i", "Turn 2, par 26")
+    press(second, "p", "i redo 2")
+    press(second, "i", "i redo 1")
+    expect screen_of(second).runs()[..18] == fall.runs()[..18]
+    press(second, "i", "Turn 0,")
+    expect not shows(second, "i redo")
+  })
+}
+
+test "q saves a move that could only be redone" {
+  at_home(() => {
+    end_with(start_on("Turn 0,"), "wuq")
+    press(start_on("i redo 1"), "i", "Turn 1,")
+  })
+}
+
+test "an undo, a redo and the end of what could be redone are each saved within a second" {
+  (keys, turn, can_redo) = each(("u", 0, true), ("i", 2, false), ("w", 2, false))
+  at_home(() => {
+    first = start_on("Turn 0,")
+    press(first, "wwu", "i redo 1")
+    wait(1s)
+    press(first, keys, "Turn {turn},")
+    wait(1s)
+    power_loss()
+    expect shows(start_on("Turn {turn},"), "i redo") == can_redo
+  })
+}
+
 test "her best escape is kept, even with every move undone" {
   at_home(() => {
     first = start_on("Turn 0,")
@@ -344,6 +382,14 @@ test "the notice gives the reason, and hides nothing in any room" {
       expect rows.join("\n") == screen_of(usual).text()
       for each_game in [game, usual] { press(each_game, "n", "Turn") }
     }
+  })
+}
+
+test "the notice and the offer to redo don't hide each other" {
+  at_home(() => {
+    game = unsaved_on_turn_two()
+    press(game, "u", "i redo 1")
+    expect shows(game, "Not saved: the disk is full.")
   })
 }
 

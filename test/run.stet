@@ -93,9 +93,24 @@ fn save_ten_thousand_turns(command: exec.Command) {
   game.end_with("q", 0)
 }
 
+// It carries on from that save.
+fn redo_in_a_later_run(command: exec.Command) {
+  var game = start(command, "Turn 9999,")
+  game.press("i", "Turn 10000,")
+  for hundreds in reverse 90..100 { game.press("u".repeat(100), "Turn {hundreds * 100},") }
+  game.end_with("q", 0)
+
+  began = Clock.monotonic()
+  game = start(command, "i redo 1000")
+  if Clock.monotonic() - began > 2s { panic("it took over two seconds to open") }
+  for hundreds in 91..=100 { game.press("i".repeat(100), "Turn {hundreds * 100},") }
+  game.end_with("q", 0)
+}
+
 fn main() {
   program = settings.text("PROGRAM") else panic("PROGRAM isn't set")
   play_unsaved("{program} --no-save")
   stop_in_each_way("{program} --save short")
   save_ten_thousand_turns("{program} --save long")
+  redo_in_a_later_run("{program} --save long")
 }
