@@ -51,7 +51,7 @@
 - The title page names the room to carry on in if there's something to lose, or she's in any room but the first. The help that `?` brings back doesn't name it, or the rooms that start afresh.
 - A saved room is known by its drawing and its camera, so a new title or a new place in the gallery loses nothing. A changed room's old progress is dropped at the next save. A save with more rooms than the gallery has is refused.
 - The game starts on a save that it can read in a folder that it can't write, and says "Not saved".
-- A save from before there was redo opens with nothing to redo.
+- A save from before there was redo opens with nothing to redo. The next save rewrites it, even if nothing has changed, and earlier releases then refuse it.
 - `q` tries to save even if the last try failed. It doesn't write a save that's already in the file, so a full disk alone doesn't make it ask.
 - Ctrl-Z saves before it suspends the game.
 - "Not saved" stays up with the question. If the save that's made as the game ends fails, it prints a line that says so, and its status is the same.

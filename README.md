@@ -21,7 +21,7 @@ The room is on the left, and the next picture is on the right. In the room, `++`
 | `n`, `p` | Go to the next or the previous room |
 | Enter | Go on, after an escape |
 | `h`, `?`, `q` | Show a hint, show the help, or quit |
-| `y` | Quit, once `q` has asked. It asks only if you have a mark or a move that can't be saved, and any other key plays on |
+| `y` | Quit, once `q` has asked. It asks only if you have a mark or a move to undo that can't be saved, and any other key plays on |
 
 Every capital but `T` does what its small letter does, so Caps Lock can be on.
 
@@ -57,14 +57,16 @@ These hold for any room, and any move that finishes without a panic.
 **Your progress**
 - A move leads to just the scene that was forecast, and one that's blocked changes nothing.
 - Undo brings back exactly the scene before the last move or restart, and a restart after any move brings back the opening.
+- Undoing any number of moves and restarts, and then redoing as many, puts back exactly what was there, with its turn and its copies' colors.
+- Redo only brings back a scene that you had in that room, and changes no mark or best. Each undo adds one to what can be redone, each redo takes one away, and a new move or a restart leaves none. With none left, redo changes nothing.
 - Every escape earns ✓, or ★ if it's within par, and nothing else earns either. No key takes one away, or turns a ★ into a ✓.
 - A room doesn't change while you're in another.
 - While any room has a mark, or a move or restart to undo, the game quits only if the saver has just reported that very progress as saved, or it was already asking and the answer is `y` or `Y`. That's apart from Ctrl-C and signals, which end it without asking.
-- Being asked, and answering, changes no room, mark or undo, nor the page that you're on.
+- Being asked, and answering, changes no room, mark, undo or redo, nor the page that you're on.
 
 **Saving**
 - The bytes that are made for a save read back as the same progress.
-- In the same release, that progress is never refused, and brings back the room that you were in, and exactly each room's scene, best escape and every scene that undo could reach.
+- In the same release, that progress is never refused, and brings back the room that you were in, and exactly each room's scene, best escape and every scene that undo or redo could reach.
 - Apart from taking its lock, opening a save only reads.
 - A save replaces the file only after finding it missing, or holding one of the versions that the game has on record as its own. It succeeds only if it wrote and synced the new bytes, or found them there already.
 
@@ -77,7 +79,8 @@ These hold for any room, and any move that finishes without a panic.
 
 ## What's only tested
 - That the screen shows all of this, in the right places. The tests type into the game and compare the screen with a separate, plain model of the rules: the forecast, every cell of the room and of the next picture with its colors, the dotted view and the camera's keys. They do that after every key of each room's way out, and of random detours from it.
-- What each key does, and its capital. Random undos, restarts, escapes, hints and changes of room are compared with a model too, along with the marks, the count of turns and the ending.
+- What each key does, and its capital. Random undos, redos, restarts, escapes, hints and changes of room are compared with a model too, along with the marks, the counts of turns and redos, and the ending.
+- That "i redo" hides nothing else on the page, and that a save from before there was redo still opens.
 - That a copy's color counts the times that it was copied.
 - That each room is built as it's drawn and can be escaped in its par, and none by just walking and waiting. Nothing checks that a par can't be beaten.
 - That each hint leads out. The tests have the moves that it describes written out, and add a wait at each place that it allows.
@@ -88,7 +91,7 @@ These hold for any room, and any move that finishes without a panic.
 - That a save that's cut short, or has any one byte changed, is refused. A checksum guards against accidents, and not against forgery.
 - That the screen is the same after stopping and starting as it would have been without, and what the title page says.
 - That only a changed room starts afresh. `slow/releases.py` also builds two other releases, one with a shorter bench and one with a lower par, and opens a save in each.
-- That the built game opens 10,000 turns within two seconds. No test uses a player's own save.
+- That the built game opens 10,000 turns within two seconds, with or without 1,000 of them to redo. No test uses a player's own save.
 - Small and large terminals, starting, quitting, and putting the terminal back.
 
 ## What's checked at run time

@@ -139,7 +139,9 @@ pub fn App.award(self, room: Size) -> Award {
 pub fn App.act(edit self, action: Action) {
   // **The preview never lies.** She makes just the move that was forecast, and it can be undone.
   claim if (old @attempts)[@room].now.after(action) is some(next) {
-    identical(@attempt().now, next) and @attempt().follows((old @attempts)[@room])
+    identical(@attempt().now, next)
+      and @attempt().follows((old @attempts)[@room])
+      and @attempt().undone == 0
   } else {
     identical(self, old self)
   }
@@ -154,8 +156,10 @@ pub fn App.act(edit self, action: Action) {
 
 pub fn App.undo(edit self) {
   // **No mistake is final.**
+  claim @attempt().has_history_of((old @attempts)[@room])
   claim if (old @attempts)[@room].has_past() {
     (old @attempts)[@room].follows(@attempt())
+      and @attempt().undone == (old @attempts)[@room].undone + 1
   } else {
     identical(self, old self)
   }
@@ -163,13 +167,26 @@ pub fn App.undo(edit self) {
   @attempts[@room].undo()
 }
 
-pub fn App.redo(edit self) { @attempts[@room].redo() }
+pub fn App.redo(edit self) {
+  // **Redo invents nothing.** It steps on through this room's own scenes.
+  claim @attempt().has_history_of((old @attempts)[@room])
+  claim if (old @attempts)[@room].undone > 0 {
+    @attempt().follows((old @attempts)[@room])
+      and @attempt().undone == (old @attempts)[@room].undone - 1
+  } else {
+    identical(self, old self)
+  }
+
+  @attempts[@room].redo()
+}
 
 pub fn App.restart(edit self) {
   claim if (old @attempts)[@room].now.turn == 0 {
     identical(self, old self)
   } else {
-    identical(@attempt().now, @attempt().opening) and @attempt().follows((old @attempts)[@room])
+    identical(@attempt().now, @attempt().opening)
+      and @attempt().follows((old @attempts)[@room])
+      and @attempt().undone == 0
   }
 
   @attempts[@room].restart()

@@ -21,6 +21,13 @@ pub type Attempt {
   claim @undone <= @steps.size and identical(@scenes[@steps.size - @undone], @now)
   claim every i in 0..@steps.size { leads(@steps[i], @opening, @scenes[i], @scenes[i + 1]) }
   claim every method { identical(@opening, old @opening) }
+  // **Redo invents nothing.** A scene joins the others only as her present.
+  claim every method {
+    every i in 0..@scenes.size {
+      identical(@scenes[i], @now)
+        or (i < (old @scenes).size and identical(@scenes[i], (old @scenes)[i]))
+    }
+  }
   // The best escape is never lost, and only changes to the turns of an escape that she's just made.
   claim every method { is_as_good(@best, old @best) }
   claim every method {
@@ -48,6 +55,11 @@ pub fn Attempt.has_past(self) -> Bool { @done() > 0 }
 // Its past is every scene of `earlier`, so it's just one undo away from that.
 pub spec fn Attempt.follows(self, earlier: Attempt) -> Bool {
   identical(@past(), earlier.past() + [earlier.now])
+}
+
+// It has the same scenes, steps and best, and differs at most in which scene is the present.
+pub spec fn Attempt.has_history_of(self, other: Attempt) -> Bool {
+  identical(@scenes, other.scenes) and @steps == other.steps and @best == other.best
 }
 
 pub fn Attempt.new(take opening: Scene) -> Attempt {
@@ -140,13 +152,25 @@ fn Attempt.add_step(edit self, step: Step, take next: Frozen<Scene>) {
 
 pub fn Attempt.undo(edit self) {
   // **No mistake is final.**
-  claim @best == old @best
-  claim if (old self).has_past() { (old self).follows(self) } else { identical(self, old self) }
+  claim @has_history_of(old self)
+  claim if (old self).has_past() {
+    (old self).follows(self) and @undone == old @undone + 1
+  } else {
+    identical(self, old self)
+  }
 
   if @has_past() { @set_undone(@undone + 1) }
 }
 
 pub fn Attempt.redo(edit self) {
+  // **Redo invents nothing,** and can be undone like a move.
+  claim @has_history_of(old self)
+  claim if old @undone > 0 {
+    @follows(old self) and @undone == old @undone - 1
+  } else {
+    identical(self, old self)
+  }
+
   if @undone > 0 { @set_undone(@undone - 1) }
 }
 
@@ -154,4 +178,27 @@ fn Attempt.set_undone(edit self, undone: Size) {
   require undone <= @steps.size
 
   (@now, @undone) = (@scenes[@steps.size - undone], undone)
+}
+
+// The game never calls this. It's here for its claim.
+pub fn undone_and_redone(before: Attempt, times: Size) -> Attempt {
+  require times <= before.done()
+
+  // **Redo takes back undo.**
+  claim identical(result, before)
+
+  var attempt = copy before
+  for count in 0..times {
+    invariant attempt.has_history_of(before) and attempt.undone == before.undone + count
+
+    attempt.undo()
+  }
+
+  for count in 0..times {
+    invariant attempt.has_history_of(before) and attempt.undone == before.undone + times - count
+
+    attempt.redo()
+  }
+
+  attempt
 }
