@@ -56,26 +56,30 @@ These hold for any room, and any move that finishes without a panic.
 
 **Your progress**
 - A move leads to just the scene that was forecast, and one that's blocked changes nothing.
-- Undo brings back exactly the scene before the last move or restart, and a restart after any move brings back the opening.
+- Undo brings back exactly the scene before the last move or restart, and a restart brings back the room's opening. On turn 0, a restart changes nothing.
 - Undoing any number of moves and restarts, and then redoing as many, puts back exactly what was there, with its turn and its copies' colors.
 - Redo only brings back a scene that you had in that room, and changes no mark or best. Each undo adds one to what can be redone, each redo takes one away, and a new move or a restart leaves none. With none left, redo changes nothing.
 - Every escape earns ✓, or ★ if it's within par, and nothing else earns either. No key takes one away, or turns a ★ into a ✓.
 - A room doesn't change while you're in another.
-- While any room has a mark, or a move or restart to undo, the game quits only if the saver has just reported that very progress as saved, or it was already asking and the answer is `y` or `Y`. That's apart from Ctrl-C and signals, which end it without asking.
+- While any room has a mark or anything to undo, the game quits only after it's told that this very progress is saved, or after you answer its question with `y` or `Y`. Moves that could only be redone don't count, so if they're all that you have and they can't be saved, `q` drops them without asking. Ctrl-C and signals never ask.
 - Being asked, and answering, changes no room, mark, undo or redo, nor the page that you're on.
 
 **Saving**
 - The bytes that are made for a save read back as the same progress.
 - In the same release, that progress is never refused, and brings back the room that you were in, and exactly each room's scene, best escape and every scene that undo or redo could reach.
-- Apart from taking its lock, opening a save only reads.
-- A save replaces the file only after finding it missing, or holding one of the versions that the game has on record as its own. It succeeds only if it wrote and synced the new bytes, or found them there already.
+- Opening a save only reads, apart from making its default folder and taking its lock.
+- The game writes the file only after finding that it's missing, or still holds what the game remembers reading or writing. A save succeeds only if the new bytes were written and synced to the disk, or were in the file already.
 
 **The screen**
 - The forecast line has each label followed by the word for that move's own outcome.
 - In the room, a cell's glyph ends in `+` exactly when it's about to light up, in `-` when it's about to go dark, and in `:` or `)` when it stays lit. That covers cells under the rail, but not the ones that you and the trolley hide.
-- The next picture has `::` and `()` exactly where those copies will be, apart from your own cell. That has `><` exactly when waiting would drop you, for as long as you can move, and always after a fall.
+- The next picture has `::` and `()` exactly where those copies will be, apart from your own cell. Your cell shows `><` exactly when waiting would drop you. Both hold until you fall or escape, and after a fall your cell always shows `><`.
 
-**Where the proofs stop.** The proofs of the screen end at the words and glyphs that are chosen, and don't follow them to their places on the page. The proofs of your progress don't say which key calls which action, apart from the answer to `q`. Handing each key to the game, and ending it on Ctrl-C or a signal, is left to the terminal library. The proofs of saving don't cover the task that carries progress from the screen to the file and reports back, the reading and locking of the file, the record of the game's own versions, or handing the file's progress to a new game. All of them take a room as it was built, and trust a few one-line definitions, such as a place's tile and the cells that a bench covers.
+**Where the proofs stop.** These parts aren't proved:
+- Where the words and glyphs go on the page, and their colors.
+- Which key does what, apart from the answer to `q`. The terminal library hands each key to the game, and ends it on Ctrl-C or a signal.
+- That your progress gets from the game to the file and back. The proofs leave out the background task that saves it and says whether that worked, finding, reading and locking the file, remembering what was in it, and handing its progress to a new game.
+- That each room is built as it's drawn, and a few one-line definitions, such as a place's tile and the cells that a bench covers.
 
 ## What's only tested
 - That the screen shows all of this, in the right places. The tests type into the game and compare the screen with a separate, plain model of the rules: the forecast, every cell of the room and of the next picture with its colors, the dotted view and the camera's keys. They do that after every key of each room's way out, and of random detours from it.
