@@ -1,4 +1,5 @@
 // These tests run the real main on a simulated machine, with a terminal and a disk of its own.
+import io
 import unix
 import extra/tui { Frame }
 import server/scenarios {
@@ -401,6 +402,55 @@ test "Ctrl-Z saves before it suspends the game" {
     wait(20ms)
     power_loss()
     _ = start_on("Turn 2,")
+  })
+}
+
+fn rename(from: Path, to: Path) { main_host().run_function(() => io.rename(from, to)) }
+
+// Her first move is saved in the folder d, which has become e before her second.
+fn with_the_folder_away() -> HostProcess {
+  main_host().run_function(() => io.make_folders("d"))
+  game = start_on("Turn 0,", "--save d/save")
+  press(game, "w", "Turn 1,")
+  wait(1s)
+  rename("d", "e")
+  press(game, "a", "Turn 2,")
+  expect becomes_true(1s, () => shows(game, "Not saved: its folder is missing."))
+  game
+}
+
+test "saving resumes at the next move once the folder is back" {
+  at_home(() => {
+    game = with_the_folder_away()
+    rename("e", "d")
+    press(game, "w", "Turn 3,")
+    expect becomes_true(1s, () => not shows(game, "Not saved"))
+    end_with(game, "q")
+    _ = start_on("Turn 3,", "--save d/save")
+  })
+}
+
+test "q saves and quits at once when the folder is back" {
+  at_home(() => {
+    game = with_the_folder_away()
+    rename("e", "d")
+    end_with(game, "q")
+    _ = start_on("Turn 2,", "--save d/save")
+  })
+}
+
+test "a save that was changed while its folder was away isn't overwritten" {
+  at_home(() => {
+    end_with(start_on("Turn 0,", "--save other"), "ddq")
+    other = read_file_bytes("other") else panic("it wasn't saved")
+    game = with_the_folder_away()
+    write_file("e/save", other)
+    rename("e", "d")
+    press(game, "w", "Turn 3,")
+    expect becomes_true(1s, () => shows(game, "Not saved: something else has changed the file."))
+    press(game, "q", "Quit?")
+    end_with(game, "y")
+    expect read_file_bytes("d/save") == other
   })
 }
 
