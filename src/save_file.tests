@@ -112,3 +112,95 @@ test "a game that couldn't take the lock plays, and saves once it has it" {
   expect open("game") fails :in_use
   expect io.read("game") == on_turn(2).encode()
 }
+
+type FewTurns = Int where 0 <= it <= 3
+type Change = Int where 0 <= it < 8
+
+// What can happen during play to a save that's on a drive.
+type Happening =
+  | save(FewTurns)
+  | failing_save(FewTurns, Change)
+  | plug_or_unplug
+  | set_aside
+  | put_back
+  | overwrite
+
+fn move_if_there(from: Path, to: Path) {
+  if io.exists(from) { io.rename(from, to) }
+}
+
+// While the drive is unplugged, its folder is either missing, or is the one that it's mounted on.
+fn plug_or_unplug() {
+  if io.exists("unplugged") {
+    move_if_there("drive", "mount_point")
+    io.rename("unplugged", "drive")
+  } else {
+    io.rename("drive", "unplugged")
+    move_if_there("mount_point", "drive")
+  }
+}
+
+fn expect_saves_whenever_it_may(has_mount_point: Bool, happenings: [Happening]) {
+  io.make_folders("drive")
+  if has_mount_point { io.make_folders("mount_point") }
+  var file = opened("drive/game")
+  strangers = on_turn(9).encode()
+  for happening in happenings {
+    (has_folder, is_changed) = (io.exists("drive"), Fs.files.get("drive/game") == strangers)
+    match happening {
+      :save(turn) if not has_folder => expect file.save(on_turn(turn)) fails :no_folder
+      :save(turn) if is_changed => expect file.save(on_turn(turn)) fails :rewritten
+      :save(turn) => {
+        file.save(on_turn(turn))
+        expect io.read("drive/game") == on_turn(turn).encode()
+      }
+      :failing_save(turn, change) => {
+        Fs.failing_changes = [change]
+        file.save(on_turn(turn)) catch _ {}
+        Fs.failing_changes = []
+      }
+      :plug_or_unplug => plug_or_unplug()
+      :set_aside => move_if_there("drive/game", "drive/aside")
+      :put_back => move_if_there("drive/aside", "drive/game")
+      :overwrite => if has_folder { io.save("drive/game", strangers) }
+    }
+
+    if is_changed and happening is :save(_) | :failing_save(_, _) {
+      expect io.read("drive/game") == strangers
+    }
+  }
+}
+
+test "whatever came before, it saves just when the file is missing or as the game left it" (
+  has_mount_point: Bool,
+  happenings: List<Happening>,
+) {
+  expect_saves_whenever_it_may(has_mount_point, happenings)
+}
+
+test "saving resumes when a drive comes back, whether or not the saves around that failed" {
+  (before, meanwhile) = (each(0..8), each(Happening.save(2), :failing_save(2, 0)))
+  expect_saves_whenever_it_may(each(false, true), [
+    :failing_save(1, before),
+    :plug_or_unplug,
+    meanwhile,
+    meanwhile,
+    :plug_or_unplug,
+    :save(3),
+    :plug_or_unplug,
+    :save(0),
+  ])
+}
+
+test "an earlier save of its own, which it has replaced since, counts as a change" {
+  var file = saved_on_turn(1)
+  if each(false, true) {
+    io.rename("game", "aside")
+    file.save(on_turn(2))
+    io.rename("aside", "game")
+  }
+
+  file.save(on_turn(3))
+  io.save("game", on_turn(1).encode())
+  expect file.save(on_turn(4)) fails :rewritten
+}
