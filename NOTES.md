@@ -16,6 +16,7 @@
 10. **The save is safe.** The game never destroys progress that it couldn't read, and never leaves a save that it can't open.
 11. **Redo takes back undo.** Undoing and then redoing, as many times each, puts back exactly what was there, with its turn and colors. A `u` that had nothing to undo doesn't count.
 12. **Redo invents nothing.** It only ever brings back a scene that I really had, in that room.
+13. **Saving resumes.** Once the save is back as the game left it, my progress is saved again. One that something else has changed is never overwritten.
 
 ## Other rules
 - Bare floor, walls and doors film as darkness.
@@ -55,5 +56,6 @@
 - `q` tries to save even if the last try failed. It doesn't write a save that's already in the file, so a full disk alone doesn't make it ask.
 - Ctrl-Z saves before it suspends the game.
 - "Not saved" stays up with the question. If the save that's made as the game ends fails, it prints a line that says so, and its status is the same.
-- If something else rewrites the save during play, the game leaves it alone, and says "Not saved". If it's removed during play, the next save brings it back.
+- If something else rewrites the save during play, the game leaves it alone, and says "Not saved". If just the file is removed during play, the next save brings it back.
+- A save that went away and comes back untouched is saved to again at the next change, or as the game ends or is suspended. That holds even if the game has saved a new file in its place meanwhile, as in the empty folder that a drive was mounted on. A copy of a save that the game has since replaced counts as rewritten.
 - An empty `XDG_STATE_HOME` or `HOME` counts as not set.

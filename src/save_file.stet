@@ -1,6 +1,7 @@
 // The file that progress is saved in, which one running game has to itself.
 import file_details
 import io
+import sha256 { sha256 }
 import system { FsError }
 import ./progress { Progress, Unreadable }
 
@@ -32,6 +33,9 @@ pub type SaveFile {
   // What this game may have left in the file. There are two after a save fails, since that may
   // have happened before or after the file was replaced.
   versions: List<List<u8>>,
+  // What it may have left in files that then went away, and could come back, as on a drive that's
+  // plugged in again. They're hashed, since each save that fails meanwhile can add one.
+  away: List<[u8; 32]> = [],
   // After a save fails, what's read from the file may not outlast a power cut.
   is_in_doubt: Bool = false,
 }
@@ -65,7 +69,10 @@ pub fn open(path: Path) -> (SaveFile, Progress?) fails Problem {
 pub fn SaveFile.save(edit self, saved: Progress) fails Problem {
   // **The save is safe.** It replaces only what this game has read or written.
   claim before io.save(_, _, _) {
-    last read returned found and if found is some(version) { (old @versions).has(version) }
+    last read returned found
+      and if found is some(version) {
+        (old @versions).has(version) or (old @away).has(sha256(version))
+      }
   }
 
   // It succeeds only if the progress is then in the file.
@@ -78,7 +85,7 @@ pub fn SaveFile.save(edit self, saved: Progress) fails Problem {
   if @lock is none { @lock = take_lock(@path) }
 
   (found, contents) = (read(@path), saved.encode())
-  if found is some(version) and not @versions.has(version) { fail Problem.rewritten }
+  @recognize(found)
   if found == contents and not @is_in_doubt { return }
 
   io.save(@path, contents) catch e {
@@ -89,6 +96,23 @@ pub fn SaveFile.save(edit self, saved: Progress) fails Problem {
   }
 
   (@versions, @is_in_doubt) = ([contents], false)
+}
+
+// Fails unless the file is missing, or is as this game left it.
+fn SaveFile.recognize(edit self, found: List<u8>?) fails Problem {
+  version = found else return @switch_to([])
+  if @away.find(sha256(version)) is some(at) {
+    _ = @away.remove(at)
+    @switch_to([version])
+  } else if not @versions.has(version) {
+    fail Problem.rewritten
+  }
+}
+
+// The file that it was saving to has gone away, and the one in its place has these versions.
+fn SaveFile.switch_to(edit self, take versions: List<List<u8>>) {
+  for version in @versions { @away.push(sha256(version)) }
+  (@versions, @is_in_doubt) = (versions, true)
 }
 
 // Each save puts a new file in the old one's place, so the lock is on another file beside it.
