@@ -1,4 +1,5 @@
 // Builds small scenes, and plays them from a string of the keys that a player would press.
+import ./grid { Point }
 import ./plan { Plan }
 import ./scene { Action, Scene }
 
@@ -45,4 +46,24 @@ pub fn played(start: Scene, keys: Str) -> Scene {
   }
 
   current
+}
+
+// Tries every way of walking and waiting that leaves the benches and the camera alone.
+pub fn can_stroll_out(start: Scene) -> Bool {
+  var seen = Set<(Point, List<Point>)>(), pending: List<Scene> = [start]
+  while pending.pop() is some(scene) {
+    for key in "wasd ".chars {
+      next = scene.after(action_of(key)) else continue
+      if next.benches != start.benches { continue }
+      if next.status() is :escaped { return true }
+
+      state = (next.caretaker, next.picture.keys())
+      if not seen.has(state) {
+        seen.add(state)
+        pending.push(next)
+      }
+    }
+  }
+
+  false
 }
