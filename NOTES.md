@@ -35,7 +35,7 @@
 - Every room is open from the start, and keeps its state while she's in another.
 - An escape earns ✓, or ★ if it's within par. Undo doesn't take that away.
 - A room's top line shows her best escape with `--no-save` too.
-- A hint works when it's followed, so it says where to wait, or which way to turn, if that matters.
+- A hint works when it's followed, so it says where to wait, which way to turn, which wall a bench lies along, or which row to cross in, if that matters.
 - A room may have other ways out than its hint's, as Pinwheel has. Par is the shortest known route, and needs no search in the tests.
 - A copy's color says how many times it's been copied on the way to its cell, and has no effect on play. There are five colors, which repeat, so a frozen picture keeps changing color.
 - In the room, she and the trolley hide the cells that they're on. The next picture shows the display under the trolley, but it doesn't reach a bench that's further off, so that can look a cell shorter than it is.

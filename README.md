@@ -87,7 +87,7 @@ These hold for any room, and any move that finishes without a panic.
 - That "i redo" hides nothing else on the page, and that a save from before there was redo still opens.
 - That a copy's color counts the times that it was copied.
 - That each room is built as it's drawn and can be escaped in its par, and none by just walking and waiting. Nothing checks that a par can't be beaten.
-- That each hint leads out. The tests have the moves that it describes written out, and add a wait at each place that it allows.
+- That each hint leads out. The tests have the moves that it describes written out, and add a wait at each place that it allows. For all but Freeze Frame and Follow Spot, they also try every place for the bench and the camera that fits its words.
 - That every character and wall can be seen, in 256 colors, in 16 and in none.
 - That with `--no-save`, `q` asks on every page, or quits at once if there's nothing to lose, and that any other answer than `y` takes the question away, and leaves the screen as it was.
 - That the help and the legend name the glyphs, and fit on the page.

@@ -172,8 +172,8 @@ const self_portrait = Exhibit {
     the floor.
     """,
   hint: """
-    Set the view one cell to the left of the display. Your own copy will always
-    be one step ahead of you, so don't stop.
+    Set the view one cell to the left of the display. Cross in the exit's row.
+    Your own copy will always be one step ahead of you, so don't stop.
     """,
   plan: Plan {
     shift: (-3, 2),
@@ -286,8 +286,8 @@ const spiral_staircase = Exhibit {
     half as long as the one before.
     """,
   hint: """
-    Push the bench into the top left, one cell short of the corner. Park the
-    trolley on the rail's spur, and turn it to face left.
+    Push the bench so it lies along the top wall, one cell from the left wall.
+    Park the trolley on the rail's spur, and turn it to face left.
     """,
   plan: Plan {
     shift: (-8, 0),

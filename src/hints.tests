@@ -23,7 +23,6 @@ table Phrase     | words: Str {
   rail_end       | "the trolley to the end of its rail"
   once_clockwise | "once, clockwise"
   bench_home     | "push the bench home"
-  near_corner    | "one cell short of the corner"
   along_top_wall | "along the top wall"
   near_left_wall | "one cell from the left wall"
   on_spur        | "on the rail's spur"
@@ -57,7 +56,6 @@ fn fits(phrase: Phrase, scene: Scene, opening: Scene) -> Bool {
     :once_clockwise => camera.facing is :right
     :bench_home => scene.room.tile_at(Point { x: her.x, y: scene.benches[0].bottom + 1 }) is :wall
       and her.x == scene.benches[0].left
-    :near_corner => scene.benches[0].left + scene.benches[0].top == 3
     :along_top_wall => scene.benches[0].top == 1
     :near_left_wall => scene.benches[0].left == 2
     :facing_left => camera.facing is :left
