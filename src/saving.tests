@@ -130,6 +130,18 @@ test "q saves a move that could only be redone" {
   })
 }
 
+test "a move that could only be redone is progress to carry on from, and to ask about" {
+  at_home(() => {
+    end_with(start_on("Turn 0,"), "wuq")
+    game = launch()
+    expect shows(game, "Press Enter to carry on in room 1, Closed Circuit.")
+    press(game, "\r", "i redo 1")
+    expect shows(game, "Turn 0,")
+    write_file(usual_file, "hello")
+    press(game, "q", "Quit?")
+  })
+}
+
 test "an undo, a redo and the end of what could be redone are each saved within a second" {
   (keys, turn, can_redo) = each(("u", 0, true), ("i", 2, false), ("w", 2, false))
   at_home(() => {

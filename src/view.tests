@@ -376,13 +376,21 @@ fn quits_after(keys: Str) -> Bool {
 
 const question = "Quit? Your progress will be lost."
 
-test "q quits at once if there's no mark and nothing to undo" {
-  expect quits_after(each("q", "sq", "wuq", "nh?q"))
+test "q quits at once if there's no mark and nothing to undo or redo" {
+  expect quits_after(each("q", "sq", "gq", "nh?q"))
 }
 
-test "q asks if a move or a restart could be undone, in any room" {
-  keys = each("wq", "wrq", "wnq")
+test "q asks if a move or a restart could be undone or redone, in any room" {
+  keys = each("wq", "wrq", "wnq", "wuq", "wruuq", "wunq")
   expect screen_after(keys).contains(question) and not quits_after(keys)
+}
+
+test "the question keeps what could be redone, and is asked in another room too" {
+  undone = "wawwdwddddd" + "u".repeat(11)
+  expect screen_after("{undone}q").contains(question) and not quits_after("{undone}q")
+  expect screen_after("{undone}qx") == screen_after(undone)
+  expect screen_after(undone).contains("Turn 0,") and screen_after(undone).contains("i redo 11")
+  expect screen_after("{undone}qxnq").contains(question) and quits_after("{undone}qxnqy")
 }
 
 test "the answer makes no move, and y quits only straight after the question" {
