@@ -205,7 +205,12 @@ pub fn App.stop_asking(edit self) { @asks_to_quit = false }
 
 pub fn App.has_something_to_lose(self) -> Bool {
   claim result != every room in 0..@attempts.size {
-    @award(room) is :unearned and not @attempts[room].has_past()
+    @award(room) is :unearned and not @attempts[room].has_past() and @attempts[room].undone == 0
+  }
+
+  // **One slip never loses everything.** With nothing to lose, a new game has the very same rooms.
+  claim result or every room in 0..@attempts.size {
+    identical(@attempts[room], Attempt.new(exhibits[room].plan.opening_scene()))
   }
 
   @attempts.any(attempt => attempt.best is not none or attempt.has_past())

@@ -417,7 +417,9 @@ test "any detour can be read on any terminal" (room: RoomNumber, from: u8, detou
 }
 
 fn Evening.has_something_to_lose(self) -> Bool {
-  @marks().any(mark => mark != "·") or @histories.any(history => history.size > 1)
+  @marks().any(mark => mark != "·")
+    or @histories.any(history => history.size > 1)
+    or @undone.any(scenes => not scenes.is_empty())
 }
 
 fn asks_to_quit(screen: Frame) -> Bool {
@@ -475,7 +477,7 @@ test "q asks just when there's something to lose, and only y then quits" (
 test "on every page, any other key only takes the question away" {
   // She's standing, fallen, out, at the ending, reading a hint, or reading the help, or she could
   // redo.
-  keys = each("w", "wwu", "wwwddd", escapes[0], escapes.join("\r"), "wh", "w?")
+  keys = each("w", "wwu", "wu", "wwwddd", escapes[0], escapes.join("\r"), "wh", "w?")
   expect_careful_quit("\r{keys}", each((80, 24), (60, 20)), all_keys)
 }
 
