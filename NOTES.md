@@ -1,7 +1,7 @@
 # Notes
 
 ## Open questions about the spec
-- Should a move that could only be redone count as something to lose? It doesn't, since every other key is to do what it did, and `wuq` was to quit at once. It's saved like the rest. But if that fails, or with `--no-save`, `q` drops it without asking when no room has a mark or anything to undo.
+None.
 
 ## Rules that must always hold
 1. **The copy is exact.** Each display cell shows just what its source cell held the turn before, so no copy outlasts its source by more than a turn.
@@ -10,7 +10,7 @@
 4. **Solid things stay solid.** I'm never inside a wall or a bench, benches stay whole, apart and on the floor, and the trolley stays on its rail.
 5. **Every room can be escaped,** and never by just walking to the door.
 6. **No mistake is final.** Undo puts back exactly what was there, even after a fall or a restart.
-7. **One slip never loses everything.** `q` never loses a mark or a move without asking first. While one isn't saved, no key but Ctrl-C ends the game, except `y` or `Y` straight after the question.
+7. **One slip never loses everything.** `q` never loses a mark or a move without asking first, whether it could be undone or redone. While one isn't saved, no key but Ctrl-C ends the game, except `y` or `Y` straight after the question.
 8. **Being asked, and not quitting, changes nothing.** Every room, mark and undo is as it was.
 9. **Stopping and starting again changes nothing.** Once I'm past the title page, every key does just what it would have done had I never stopped, undo and redo included. Only a hint that was showing is put away.
 10. **The save is safe.** The game never destroys progress that it couldn't read, and never leaves a save that it can't open.
@@ -45,7 +45,7 @@
 - The help fits 80 by 24. It names `▓▓`, `·░`, `><` and the rail, and says that over the display, the right half of a rail's cell tells whether it will hold her.
 - The legend under the room always names `()`.
 - The view turns about a cell. If the display has no middle cell, it's the one that's copied to just above or left of the middle.
-- There's something to lose when any room has a ✓, a ★, or a move or restart that could be undone. Then `q` saves it first. If that fails, or with `--no-save`, it asks whether to quit, on every page, and says that progress will be lost and that `y` quits. Otherwise it quits at once.
+- There's something to lose when any room has a ✓, a ★, or a move or restart that could be undone or redone. Then `q` saves it first. If that fails, or with `--no-save`, it asks whether to quit, on every page, and says that progress will be lost and that `y` quits. Otherwise it quits at once.
 - At the question, `y` quits with status 0. Any other key only takes the question away, even `q` or Ctrl-Z, and so does a paste. A change of size leaves it up, and so does a key that the terminal library can't name, such as the keypad's middle one.
 - `y` does nothing at other times. Ctrl-C and signals save and end the game, asked or not.
 - In a terminal that's too small for the preview, the game takes no key but quit and the answer to its question.

@@ -21,7 +21,7 @@ The room is on the left, and the next picture is on the right. In the room, `++`
 | `n`, `p` | Go to the next or the previous room |
 | Enter | Go on, after an escape |
 | `h`, `?`, `q` | Show a hint, show the help, or quit |
-| `y` | Quit, once `q` has asked. It asks only if you have a mark or a move to undo that can't be saved, and any other key plays on |
+| `y` | Quit, once `q` has asked. It asks only if you have a mark, or a move to undo or redo, that can't be saved, and any other key plays on |
 
 Every capital but `T` does what its small letter does, so Caps Lock can be on.
 
@@ -61,7 +61,7 @@ These hold for any room, and any move that finishes without a panic.
 - Redo only brings back a scene that you had in that room, and changes no mark or best. Each undo adds one to what can be redone, each redo takes one away, and a new move or a restart leaves none. With none left, redo changes nothing.
 - Every escape earns ✓, or ★ if it's within par, and nothing else earns either. No key takes one away, or turns a ★ into a ✓.
 - A room doesn't change while you're in another.
-- While any room has a mark or anything to undo, the game quits only after it's told that this very progress is saved, or after you answer its question with `y` or `Y`. Moves that could only be redone don't count, so if they're all that you have and they can't be saved, `q` drops them without asking. Ctrl-C and signals never ask.
+- While any room has a mark or anything to undo or redo, the game quits only after it's told that this very progress is saved, or after you answer its question with `y` or `Y`. With none of those, every room is just as a new game has it. Ctrl-C and signals never ask.
 - Being asked, and answering, changes no room, mark, undo or redo, nor the page that you're on.
 
 **Saving**

@@ -210,10 +210,10 @@ pub fn App.has_something_to_lose(self) -> Bool {
 
   // **One slip never loses everything.** With nothing to lose, a new game has the very same rooms.
   claim result or every room in 0..@attempts.size {
-    identical(@attempts[room], Attempt.new(exhibits[room].plan.opening_scene()))
+    identical(@attempts[room], Attempt.new(@attempts[room].opening))
   }
 
-  @attempts.any(attempt => attempt.best is not none or attempt.has_past())
+  @attempts.any(attempt => attempt.best is not none or not attempt.steps.is_empty())
 }
 
 pub fn App.is_finished(self) -> Bool {
