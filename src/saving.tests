@@ -213,6 +213,43 @@ test "a room that has changed since the save starts afresh, and the others keep 
   })
 }
 
+const afresh = "Room 2 starts afresh, since it has changed."
+
+// She has a move in the first room, and seven in the second, whose bench was then a cell shorter.
+// Returns that save.
+fn save_from_another_release() -> List<u8> {
+  end_with(start_on("Turn 0,"), "wnaaaaagwq")
+  var saved = Progress.decode(read_file_bytes(usual_file) else [])
+  saved.rooms[1].plan.drawing = saved.rooms[1].plan.drawing.replace("aaaaa#", "aaaa##")
+  write_file(usual_file, saved.encode())
+  saved.encode()
+}
+
+test "a changed room's progress stays in the save until she's past the title page that says so" {
+  at_home(() => {
+    saved = save_from_another_release()
+    small = start_command("", has_terminal: true)
+    small.resize(80, 23)
+    expect becomes_true(1s, () => shows(small, "Please enlarge the terminal"))
+    end_with(small, "q")
+    expect read_file_bytes(usual_file) == saved
+
+    end_with(launch(), "q")
+    expect read_file_bytes(usual_file) == saved
+
+    signaled = launch()
+    signaled.signal(:term)
+    expect signaled.wait_for_exit(50ms) == 143 and read_file_bytes(usual_file) == saved
+
+    told = launch()
+    expect shows(told, afresh)
+    end_with(told, "\rq")
+    later = launch()
+    expect not shows(later, "afresh")
+    press(later, "\r", "Turn 0, par 26")
+  })
+}
+
 test "q asks if the save that it tries is the first to fail, and not if all is saved" {
   at_home(() => {
     first = start_on("Turn 0,")
