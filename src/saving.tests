@@ -250,6 +250,46 @@ test "a changed room's progress stays in the save until she's past the title pag
   })
 }
 
+type Stop = quit | interrupt | suspend | close_input | signal(unix.SignalKind)
+
+// The game has to end at once, with no question.
+fn stop(game: HostProcess, how: Stop) {
+  match how {
+    :quit => game.type_text("q")
+    :interrupt => game.type_text("\x03")
+    :close_input => game.close_input()
+    :signal(kind) => game.signal(kind)
+    :suspend => {
+      game.type_text("\x1a")
+      wait(1s)
+      game.signal(:kill)
+    }
+  }
+
+  expect game.wait_for_exit(50ms) is not none and not game.stderr().contains("not saved")
+}
+
+test "however the game stops, a changed room's progress is dropped only if she was told first" {
+  rows = each(23, 24)
+  (keys, leaves_title) = each(("wuirnphgy", false), ("\r", true), ("??", true))
+  how = each(Stop.quit, :interrupt, :suspend, :close_input, :signal(:term), :signal(:hup))
+  at_home(() => {
+    saved = save_from_another_release()
+    game = start_command("", has_terminal: true)
+    game.resize(80, rows)
+    wait(1s)
+    was_told = shows(game, afresh) and leaves_title
+    game.type_text(keys)
+    wait(1s)
+    stop(game, how)
+    expect (read_file_bytes(usual_file) == saved) != was_told
+
+    next = launch()
+    expect shows(next, afresh) != was_told
+    press(next, "\rp", "Turn 1, par 16")
+  })
+}
+
 test "q asks if the save that it tries is the first to fail, and not if all is saved" {
   at_home(() => {
     first = start_on("Turn 0,")
