@@ -17,6 +17,7 @@ None.
 11. **Redo takes back undo.** Undoing and then redoing, as many times each, puts back exactly what was there, with its turn and colors. A `u` that had nothing to undo doesn't count.
 12. **Redo invents nothing.** It only ever brings back a scene that I really had, in that room.
 13. **Saving resumes.** Once the save is back as the game left it, my progress is saved again. One that something else has changed is never overwritten.
+14. **A changed room's progress is never dropped before I've been told.**
 
 ## Other rules
 - Bare floor, walls and doors film as darkness.
@@ -50,7 +51,8 @@ None.
 - `y` does nothing at other times. Ctrl-C and signals save and end the game, asked or not.
 - In a terminal that's too small for the preview, the game takes no key but quit and the answer to its question.
 - The title page names the room to carry on in if there's something to lose, or she's in any room but the first. The help that `?` brings back doesn't name it, or the rooms that start afresh.
-- A saved room is known by its drawing and its camera, so a new title or a new place in the gallery loses nothing. A changed room's old progress is dropped at the next save. A save with more rooms than the gallery has is refused.
+- A saved room is known by its drawing and its camera, so a new title or a new place in the gallery loses nothing. A save with more rooms than the gallery has is refused.
+- When a room has changed, or is new, nothing is saved until she's past the title page that says so, by Enter, space, Escape or `?`. Until then `q` quits at once, without looking at the file, and neither Ctrl-C, Ctrl-Z nor a signal saves. Afterwards the room's old progress is dropped at the next save.
 - The game starts on a save that it can read in a folder that it can't write, and says "Not saved".
 - A save from before there was redo opens with nothing to redo. The next save rewrites it, even if nothing has changed, and earlier releases then refuse it.
 - `q` tries to save even if the last try failed. It doesn't write a save that's already in the file, so a full disk alone doesn't make it ask.

@@ -39,7 +39,7 @@ The save is the file `floorscreen/progress`, under `XDG_STATE_HOME` if that's se
 
 If a save fails, the room's page says "Not saved" and why, and the game tries again at each change and as it ends. It won't start on a save that it can't read, or that another game is using, or with no folder to save in. It then says why, exits with status 1, and leaves the file as it was.
 
-If a release changes a room's layout or camera, that room alone starts afresh, and the title page says so.
+If a release changes a room's layout or camera, that room alone starts afresh, and the title page says so. The save stays just as it is until you go past that page, so you can still quit and go back to the other release.
 
 ## What's proved
 These hold for any room, and any move that finishes without a panic.
@@ -61,12 +61,13 @@ These hold for any room, and any move that finishes without a panic.
 - Redo only brings back a scene that you had in that room, and changes no mark or best. Each undo adds one to what can be redone, each redo takes one away, and a new move or a restart leaves none. With none left, redo changes nothing.
 - Every escape earns ✓, or ★ if it's within par, and nothing else earns either. No key takes one away, or turns a ★ into a ✓.
 - A room doesn't change while you're in another.
-- While any room has a mark or anything to undo or redo, the game quits only after it's told that this very progress is saved, or after you answer its question with `y` or `Y`. With none of those, every room is just as a new game has it. Ctrl-C and signals never ask.
+- While any room has a mark or anything to undo or redo, the game quits only after it's told that this very progress is saved, or after you answer its question with `y` or `Y`, or before you're past a title page that names a changed room, where no key changes your progress. With none of those, every room is just as a new game has it. Ctrl-C and signals never ask.
 - Being asked, and answering, changes no room, mark, undo or redo, nor the page that you're on.
 
 **Saving**
 - The bytes that are made for a save read back as the same progress.
 - In the same release, that progress is never refused, and brings back the room that you were in, and exactly each room's scene, best escape and every scene that undo or redo could reach.
+- A game opens with a changed room to tell you of exactly when one of its rooms isn't in the save. While it has yet to tell you, it never asks for a save, however it ends. That the title page really shows the notice before a key can put it away is only tested.
 - Opening a save only reads, apart from making its default folder and taking its lock.
 - The game writes the file only after finding that it's missing, or still holds what the game remembers reading or writing. A save succeeds only if the new bytes were written and synced to the disk, or were in the file already.
 
@@ -94,7 +95,7 @@ These hold for any room, and any move that finishes without a panic.
 - That the game is saved within a second, and by `q`, Ctrl-C, Ctrl-Z, SIGTERM and a hang-up, and opens after a kill or a power cut. These tests run the whole program on a simulated machine, whose disk fills, fails and slows down. They also cover "Not saved", the options, where the file is, and two games at once.
 - That a save that's cut short, or has any one byte changed, is refused. A checksum guards against accidents, and not against forgery.
 - That the screen is the same after stopping and starting as it would have been without, and what the title page says.
-- That only a changed room starts afresh. `slow/releases.py` also builds two other releases, one with a shorter bench and one with a lower par, and opens a save in each.
+- That only a changed room starts afresh, and that the file stays as it is until you're past the notice, however the game stops. `slow/releases.py` also builds two other releases, one with a shorter bench and one with a lower par, and opens a save in each.
 - That the built game opens 10,000 turns within two seconds, with or without 1,000 of them to redo. No test uses a player's own save.
 - Small and large terminals, starting, quitting, and putting the terminal back.
 

@@ -27,6 +27,7 @@ pub type App {
   claim every room in 0..@attempts.size {
     identical(@attempts[room].opening, exhibits[room].plan.opening_scene())
   }
+  claim @greeting is none or @shows_help
   claim every method { keeps_awards(old self, self) }
   // A room keeps its state while she's in another, and her best changes only as she escapes from
   // it.
@@ -89,6 +90,11 @@ pub fn App.resumed(saved: Progress) -> App {
     }
   }
 
+  // She's to be told just when some room isn't in the save as it now is.
+  claim if succeeds {
+    result.has_untold_changes() != every room in 0..exhibits.size { saved.has(exhibits[room].plan) }
+  }
+
   // There would be nowhere to keep the progress of the extra rooms.
   if saved.rooms.size > exhibits.size { fail Unreadable.other_release }
 
@@ -102,6 +108,8 @@ pub fn App.resumed(saved: Progress) -> App {
     invariant every was: App {
       if was.is_saved_as(saved) { identical(attempts, was.attempts[..room]) }
     }
+
+    invariant changed_rooms.is_empty() == every done in 0..room { saved.has(exhibits[done].plan) }
 
     kept = saved.attempt_at(exhibit.plan)
     if kept is none { changed_rooms.push(room) }
@@ -120,6 +128,12 @@ proof fn plans_differ() {
   claim every one in 0..exhibits.size {
     every other in 0..one { exhibits[one].plan != exhibits[other].plan }
   }
+}
+
+// Whether a room starts afresh, and she isn't yet past the title page that says so. Until she is,
+// the save stays as it is, with that room's old progress and all the rest of hers.
+pub fn App.has_untold_changes(self) -> Bool {
+  @greeting is some(greeting) and not greeting.changed_rooms.is_empty()
 }
 
 pub fn App.exhibit(self) -> read Exhibit { exhibits[@room] }

@@ -1,10 +1,11 @@
 // Saves in a task of its own, so that no move has to wait for the disk.
 import tasks
+import ./app { App }
 import ./progress { Progress }
 import ./save_file { Problem, SaveFile }
 
 // The view hands its progress to the saver through this.
-pub shared port Saves = Outbox { ask, waiting, begin, finish, is_idle, problem }
+pub shared port Saves = Outbox { ask, close, waiting, begin, finish, is_idle, is_closed, problem }
 
 // With --no-save, it takes nothing.
 default Saves = Outbox {}
@@ -18,14 +19,14 @@ pub const finished = tasks.Notify.new()
 // for the disk.
 const rest = 200ms
 
-// The last save is the one that's made as the game ends.
-pub type Urgency = soon | now | last
+pub type Urgency = soon | now
 
 pub type Outbox {
   // It's none if there's no saver.
   latest: Progress? = none,
   waiting_for: Urgency? = none,
   is_saving: Bool = false,
+  has_game_ended: Bool = false,
   // Why the last save that was tried failed.
   last_problem: Problem? = none,
 }
@@ -39,6 +40,11 @@ fn Outbox.ask(edit self, current: Progress, urgency: Urgency) -> Bool {
   (@latest, @waiting_for) = (current, urgency)
   asked.wake_all()
   true
+}
+
+fn Outbox.close(edit self) {
+  @has_game_ended = true
+  asked.wake_all()
 }
 
 fn Outbox.waiting(self) -> Urgency? { @waiting_for }
@@ -55,30 +61,41 @@ fn Outbox.finish(edit self, problem: Problem?) {
 
 fn Outbox.is_idle(self) -> Bool { @waiting_for is none and not @is_saving }
 
+fn Outbox.is_closed(self) -> Bool { @has_game_ended }
+
 fn Outbox.problem(self) -> Problem? { @last_problem }
 
+// Every save is asked for here. Returns whether one will be tried.
+fn request(app: App, urgency: Urgency) -> Bool {
+  // **A changed room's progress is never dropped before I've been told.**
+  claim if app.has_untold_changes() { Saves.ask never called }
+  claim before Saves.ask(current, _) { current == app.progress() }
+
+  not app.has_untold_changes() and Saves.ask(app.progress(), urgency)
+}
+
 // Does nothing unless the progress has changed.
-pub fn save_soon(current: Progress) { _ = Saves.ask(current, :soon) }
+pub fn save_soon(app: App) { _ = request(app, :soon) }
 
 // Waits for the disk, and returns whether the progress is safely on it.
-pub fn save_now(current: Progress) -> Bool {
-  Saves.ask(current, :now)
-    and finished.wait_until(() => Saves.is_idle())
-    and Saves.problem() is none
+pub fn save_now(app: App) -> Bool {
+  request(app, :now) and finished.wait_until(() => Saves.is_idle()) and Saves.problem() is none
 }
 
 // It has to be called as the game ends, since `serve` doesn't return without it.
-pub fn save_last(current: Progress) { _ = Saves.ask(current, :last) }
+pub fn save_last(app: App) {
+  _ = request(app, :now)
+  Saves.close()
+}
 
-// Saves whatever is asked for, and returns after the last save. A signal doesn't stop it.
+// Saves whatever is asked for, until the game has ended. A signal doesn't cancel it.
 pub fn serve(edit file: SaveFile) {
   tasks.uncanceled(
     forever,
-    () => while asked.wait_until(() => Saves.waiting() is not none) {
-      is_last = Saves.waiting() == :last
+    () => while asked.wait_until(() => Saves.waiting() is not none or Saves.is_closed()) {
+      if Saves.waiting() is none { return }
       Saves.finish(try_to_save(edit file, Saves.begin()))
-      if is_last { return }
-      _ = asked.wait_until(rest, () => Saves.waiting() is some(:now | :last))
+      _ = asked.wait_until(rest, () => Saves.waiting() == :now or Saves.is_closed())
     },
   )
 }

@@ -25,6 +25,9 @@ data Options {
 
 Options is cli.Cli { save as "--save FILE" }
 
+// Nothing gets round the wait for her to be told of a changed room.
+claim never uses Saves.ask except [autosave.request]
+
 // How long the program has to finish after a signal such as SIGTERM.
 const time_to_stop = 5s
 
@@ -51,7 +54,7 @@ fn run_view(take app: App) -> ui.Ending {
     with ui.View = edit provider { view.show(edit draft) }
   })
 
-  autosave.save_last(app.progress())
+  autosave.save_last(app)
   ending
 }
 

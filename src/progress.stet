@@ -48,8 +48,11 @@ pub fn Progress.decode(saved: [u8]) -> Progress {
   bytes.try_decode<Progress>(saved[heading.size..end]) else fail Unreadable.other_release
 }
 
+pub spec fn Progress.has(self, plan: Plan) -> Bool { @rooms.any(room => room.plan == plan) }
+
 // Returns none if no room had this plan when the progress was saved.
 pub fn Progress.attempt_at(self, plan: Plan) -> Attempt? {
+  claim if succeeds { (result is not none) == @has(plan) }
   claim if succeeds and result is some(attempt) { identical(attempt.opening, plan.opening_scene()) }
   claim every was: Attempt {
     if @rooms.first_where(room => room.plan == plan) is some(kept)

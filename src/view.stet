@@ -29,14 +29,20 @@ pub fn show(edit app: App) {
 
   // **One slip never loses everything.**
   claim before ui.quit() {
-    old app.asks_to_quit or not (old app).has_something_to_lose() or autosave.save_now returned true
+    old app.asks_to_quit
+      or not (old app).has_something_to_lose()
+      or (old app).has_untold_changes()
+      or autosave.save_now returned true
   }
 
-  claim if (old app).has_something_to_lose() {
+  claim if (old app).has_something_to_lose() and not (old app).has_untold_changes() {
     ui.quit never called
-      or any autosave.save_now(saved) returned true { saved == (old app).progress() }
+      or any autosave.save_now(saved) returned true { saved.progress() == (old app).progress() }
       or any take_answer(_, event) returned _ { event is :key(:char('y' | 'Y'), :plain) }
   }
+
+  // Until she has been told of a changed room, she can do nothing that the save doesn't hold.
+  claim if app.has_untold_changes() { app.differs_only_in_asking(old app) }
 
   // **Being asked, and not quitting, changes nothing.**
   claim if old app.asks_to_quit or app.asks_to_quit { app.differs_only_in_asking(old app) }
@@ -52,7 +58,7 @@ pub fn show(edit app: App) {
     }
 
     if not is_about_quitting { handle_keys(edit app) }
-    autosave.save_soon(app.progress())
+    autosave.save_soon(app)
     var shown = if app.shows_help { help.draw(app) } else { page.of_room(app) }
     if app.asks_to_quit { page.put_quit_question(edit shown) }
     if Saves.problem() is some(problem) { page.put_not_saved(edit shown, app, problem) }
@@ -76,7 +82,7 @@ fn handle_quitting(edit app: App) -> Bool {
   if not is_pressed(:char('q')) { return false }
 
   // The save is tried first, since one that worked a moment ago may not work now.
-  is_safe = not app.has_something_to_lose() or autosave.save_now(app.progress())
+  is_safe = not app.has_something_to_lose() or app.has_untold_changes() or autosave.save_now(app)
   if is_safe { ui.quit() } else { app.ask_to_quit() }
   true
 }
@@ -84,7 +90,7 @@ fn handle_quitting(edit app: App) -> Bool {
 // Nothing is saved while the game is suspended, which it may be until the machine goes down.
 fn save_before_suspending(app: App) {
   ui.on_event(event => {
-    if event is :key(:char('z'), :ctrl) { _ = autosave.save_now(app.progress()) }
+    if event is :key(:char('z'), :ctrl) { _ = autosave.save_now(app) }
     false
   })
 }
