@@ -1,4 +1,5 @@
 // These tests run the real main on a simulated machine, with a terminal and a disk of its own.
+import file_details
 import io
 import unix
 import extra/tui { Frame }
@@ -397,6 +398,34 @@ test "it won't start with nowhere to save" {
     expect_refusal("--save nowhere/game", "nowhere/game", "its folder is missing")
     expect_refusal("HOME=/plain", "/plain/.local/state/floorscreen/progress", "can't be made")
     expect everything_on_disk() == before
+  })
+}
+
+test "it won't start on a link into a missing folder, in the usual place or another" {
+  at_home(() => {
+    main_host().run_function(() => {
+      io.make_folders("/home/ann/.local/state/floorscreen")
+      file_details.make_symlink("usb/progress", "/home/ann/.local/state/floorscreen/progress")
+      file_details.make_symlink("usb/progress", "link")
+    })
+
+    before = everything_on_disk()
+    expect_refusal("--save link", "link", "its folder is missing")
+    expect_refusal("", usual_file, "its folder is missing")
+    expect everything_on_disk() == before
+  })
+}
+
+test "a link into a folder that exists is saved through, and stays a link" {
+  at_home(() => {
+    main_host().run_function(() => {
+      file_details.make_symlink("usb/progress", "link")
+      io.make_folders("usb")
+    })
+
+    end_with(start_on("Turn 0,", "--save link"), "wq")
+    expect main_host().run_function(() => file_details.link_target("link")) == "usb/progress".bytes
+    _ = start_on("Turn 1,", "--save usb/progress")
   })
 }
 
