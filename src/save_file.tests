@@ -204,3 +204,71 @@ test "an earlier save of its own, which it has replaced since, counts as a chang
   io.save("game", on_turn(1).encode())
   expect file.save(on_turn(4)) fails :rewritten
 }
+
+// Makes a link to `target` in one of several ways, and returns the name that leads there.
+fn some_link_to(target: Path) -> Path {
+  io.make_folders("links")
+  match each(0..4) {
+    0 => file_details.make_symlink(system.any_path("../{target}"), "links/game")
+    1 => file_details.make_symlink(system.any_path("/here/{target}"), "links/game")
+    2 => {
+      file_details.make_symlink(target, "next")
+      file_details.make_symlink("../next", "links/game")
+    }
+    else => {
+      file_details.make_symlink(target, "link")
+      return "link"
+    }
+  }
+
+  "links/game"
+}
+
+fn refusal_of(path: Path) -> Problem? {
+  _ = open(path) catch problem { return problem }
+  none
+}
+
+test "a link is opened or refused just as the place that it leads to is" {
+  io.make_folders("usb")
+  io.save("usb/saved", on_turn(1).encode())
+  io.save("usb/other", "hello")
+  file_details.make_symlink("gone", "dangling")
+  (target, refusal): (Path, Problem?) = each(
+    ("usb/saved", none),
+    ("usb/new", none),
+    ("usb/other", :unreadable(:not_a_save)),
+    ("usb", :disk(:is_folder)),
+    ("usb/other/deeper/game", :disk(:not_folder)),
+    ("gone/game", :no_folder),
+    ("gone/../game", :no_folder),
+    ("usb/gone/deeper/game", :no_folder),
+    ("dangling/game", :no_folder),
+  )
+  link = some_link_to(target)
+  before = (copy Fs.files, copy Fs.folders)
+  expect refusal_of(link) == refusal and refusal_of(target) == refusal
+  if refusal is not none { expect (Fs.files, Fs.folders) == before }
+}
+
+test "a save through a link says when its folder is away, and resumes when it's back" {
+  io.make_folders("usb")
+  if each(false, true) { io.save("usb/game", on_turn(1).encode()) }
+  link = some_link_to("usb/game")
+
+  // It may have had to start without its lock.
+  if each(false, true) { Fs.denied = ["usb/game.lock"] }
+  var file = opened(link)
+  Fs.denied = []
+
+  io.rename("usb", "unplugged")
+  expect file.save(on_turn(2)) fails :no_folder
+  io.rename("unplugged", "usb")
+  file.save(on_turn(3))
+  expect io.read("usb/game") == on_turn(3).encode()
+}
+
+test "links that lead round in a circle are refused" {
+  file_details.make_symlink("game", "game")
+  expect open("game") fails :disk(:invalid)
+}
