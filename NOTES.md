@@ -53,6 +53,7 @@ None.
 - The title page names the room to carry on in if there's something to lose, or she's in any room but the first. The help that `?` brings back doesn't name it, or the rooms that start afresh.
 - A saved room is known by its drawing and its camera, so a new title or a new place in the gallery loses nothing. A save with more rooms than the gallery has is refused.
 - When a room has changed, or is new, nothing is saved until she's past the title page that says so, by Enter, space, Escape or `?`. Until then `q` quits at once, without looking at the file, and neither Ctrl-C, Ctrl-Z nor a signal saves. Afterwards the room's old progress is dropped at the next save.
+- A save that's a link is treated as the file that it leads to, so "its folder" is that file's, at the start and during play.
 - The game starts on a save that it can read in a folder that it can't write, and says "Not saved".
 - A save from before there was redo opens with nothing to redo. The next save rewrites it, even if nothing has changed, and earlier releases then refuse it.
 - `q` tries to save even if the last try failed. It doesn't write a save that's already in the file, so a full disk alone doesn't make it ask.

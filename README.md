@@ -37,7 +37,7 @@ The save is the file `floorscreen/progress`, under `XDG_STATE_HOME` if that's se
 | `--save FILE` | Uses that file instead, with `FILE.lock` beside it. Its folder must exist |
 | `--no-save` | Reads and writes nothing |
 
-If a save fails, the room's page says "Not saved" and why, and the game tries again at each change and as it ends. It won't start on a save that it can't read, or that another game is using, or with no folder to save in. It then says why, exits with status 1, and leaves the file as it was.
+If a save fails, the room's page says "Not saved" and why, and the game tries again at each change and as it ends. It won't start on a save that it can't read, or that another game is using, or with no folder to save in, as when the save is a link into a missing folder. It then says why, exits with status 1, and leaves the file as it was.
 
 If a release changes a room's layout or camera, that room alone starts afresh, and the title page says so. The save stays just as it is until you go past that page, so you can still quit and go back to the other release.
 

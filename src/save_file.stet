@@ -92,7 +92,7 @@ pub fn SaveFile.save(edit self, saved: Progress) fails Problem {
     @versions.retain(version => found == version)
     @versions.push(contents)
     @is_in_doubt = true
-    fail problem_of(e)
+    fail problem_of(e, @path)
   }
 
   (@versions, @is_in_doubt) = ([contents], false)
@@ -118,11 +118,12 @@ fn SaveFile.switch_to(edit self, take versions: List<List<u8>>) {
 // Each save puts a new file in the old one's place, so the lock is on another file beside it.
 fn take_lock(path: Path) -> io.Lock fails Problem {
   io.lock("{file_details.resolve_link(path)}.lock", lock_wait) catch e {
-    fail if e.reason is :busy { Problem.in_use } else { problem_of(e) }
+    fail if e.reason is :busy { Problem.in_use } else { problem_of(e, path) }
   }
 }
 
-// Returns none if the file is missing. It reads only the start of one that isn't a save.
+// Returns none if the file is missing, and its folder isn't. It reads only the start of one that
+// isn't a save.
 fn read(path: Path) -> List<u8>? fails Problem {
   {
     file = file_details.open_regular_file(path)
@@ -130,13 +131,37 @@ fn read(path: Path) -> List<u8>? fails Problem {
     file.read_all()
   } catch e {
     match e {
-      io.Error { reason: :missing, .. } => return none
-      io.Error(error) => fail problem_of(error)
+      io.Error { reason: :missing, .. } if not is_folder_missing(path) => return none
+      io.Error(error) => fail problem_of(error, path)
       Unreadable(why) => fail Problem.unreadable(why)
     }
   }
 }
 
-fn problem_of(error: io.Error) -> Problem {
-  if error.reason is :missing { :no_folder } else { :disk(error.reason) }
+// A write through a link into a missing folder fails as denied.
+fn problem_of(error: io.Error, path: Path) -> Problem {
+  if error.reason is :missing or (error.reason is :denied and is_folder_missing(path)) {
+    :no_folder
+  } else {
+    :disk(error.reason)
+  }
+}
+
+// Whether the folder that the file belongs in is known to be missing, wherever any links lead.
+// `resolve_link` won't follow a link into such a folder, so this follows them itself.
+fn is_folder_missing(path: Path) -> Bool {
+  {
+    // This also fails if the links lead round in a circle.
+    if io.stat(path) is not none { return false }
+
+    folder: Path = path.parent() else "."
+    if file_details.metadata(path, follow: false) is none { return io.stat(folder) is none }
+
+    target = system.decode_file_name(file_details.link_target(path))
+    is_folder_missing(
+      system.any_path(if target.starts_with("/") { target } else { "{folder}/{target}" })
+    )
+  } catch _ {
+    false
+  }
 }
