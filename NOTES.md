@@ -1,7 +1,8 @@
 # Notes
 
 ## Open questions about the spec
-None.
+- Should saving resume with no key pressed, once the save is back? It waits for the next change, or for the game to end or be suspended, as after any failed save. "Not saved" shows until then.
+- Is a save "back as the game left it" if the game has saved a new file in its place meanwhile, as in the empty folder that a drive was mounted on? It's taken to be, since otherwise plugging that drive in again would stop saving. So the same goes for a save that's moved aside during play and then put back.
 
 ## Rules that must always hold
 1. **The copy is exact.** Each display cell shows just what its source cell held the turn before, so no copy outlasts its source by more than a turn.
@@ -17,7 +18,7 @@ None.
 11. **Redo takes back undo.** Undoing and then redoing, as many times each, puts back exactly what was there, with its turn and colors. A `u` that had nothing to undo doesn't count.
 12. **Redo invents nothing.** It only ever brings back a scene that I really had, in that room.
 13. **Saving resumes.** Once the save is back as the game left it, my progress is saved again. One that something else has changed is never overwritten.
-14. **A changed room's progress is never dropped before I've been told.**
+14. **A changed room's progress is never dropped before I've been told.** Until I'm past the title page that says so, the save stays just as it is.
 
 ## Other rules
 - Bare floor, walls and doors film as darkness.
@@ -46,9 +47,9 @@ None.
 - The help fits 80 by 24. It names `▓▓`, `·░`, `><` and the rail, and says that over the display, the right half of a rail's cell tells whether it will hold her.
 - The legend under the room always names `()`.
 - The view turns about a cell. If the display has no middle cell, it's the one that's copied to just above or left of the middle.
-- There's something to lose when any room has a ✓, a ★, or a move or restart that could be undone or redone. Then `q` saves it first. If that fails, or with `--no-save`, it asks whether to quit, on every page, and says that progress will be lost and that `y` quits. Otherwise it quits at once.
+- There's something to lose when any room has a ✓, a ★, or a move or restart that could be undone or redone. Then `q` saves it first, unless the title page has yet to tell her of a changed room. If that fails, or with `--no-save`, it asks whether to quit, on every page, and says that progress will be lost and that `y` quits. Otherwise it quits at once.
 - At the question, `y` quits with status 0. Any other key only takes the question away, even `q` or Ctrl-Z, and so does a paste. A change of size leaves it up, and so does a key that the terminal library can't name, such as the keypad's middle one.
-- `y` does nothing at other times. Ctrl-C and signals save and end the game, asked or not.
+- `y` does nothing at other times. Ctrl-C and signals try to save, and end the game, asked or not. A signal allows that only five seconds, as README.md's limits say.
 - In a terminal that's too small for the preview, the game takes no key but quit and the answer to its question.
 - The title page names the room to carry on in if there's something to lose, or she's in any room but the first. The help that `?` brings back doesn't name it, or the rooms that start afresh.
 - A saved room is known by its drawing and its camera, so a new title or a new place in the gallery loses nothing. A save with more rooms than the gallery has is refused.
@@ -57,8 +58,8 @@ None.
 - The game starts on a save that it can read in a folder that it can't write, and says "Not saved".
 - A save from before there was redo opens with nothing to redo. The next save rewrites it, even if nothing has changed, and earlier releases then refuse it.
 - `q` tries to save even if the last try failed. It doesn't write a save that's already in the file, so a full disk alone doesn't make it ask.
-- Ctrl-Z saves before it suspends the game.
-- "Not saved" stays up with the question. If the save that's made as the game ends fails, it prints a line that says so, and its status is the same.
-- If something else rewrites the save during play, the game leaves it alone, and says "Not saved". If just the file is removed during play, the next save brings it back.
-- A save that went away and comes back untouched is saved to again at the next change, or as the game ends or is suspended. That holds even if the game has saved a new file in its place meanwhile, as in the empty folder that a drive was mounted on. A copy of a save that the game has since replaced counts as rewritten.
+- Ctrl-Z tries to save before it suspends the game.
+- "Not saved" stays up with the question, unless the terminal is too small. If the save that's made as the game ends fails, it prints a line that says so, and its status is the same. One that a signal's five seconds cut off has no such line.
+- If something else rewrites the save during play, the game leaves it alone, and says "Not saved". If just the file is removed during play, the next save brings it back, but not if its folder is gone too.
+- A copy of a save that the game has since replaced counts as rewritten, if it's put back during play.
 - An empty `XDG_STATE_HOME` or `HOME` counts as not set.

@@ -28,18 +28,26 @@ Every capital but `T` does what its small letter does, so Caps Lock can be on.
 To try it, press Enter and type `waww` and a space. The bench is now in the view, and its copy bridges the display. Then `dwdddddddddd` takes you round the bench and out.
 
 ## Saving
-The game saves as you play, and as it ends. It keeps the room that you're in, and each room's scene, turn, undos, redos and best escape. Once you've escaped from a room, its top line shows your fewest turns.
+The game saves as you play, and as it ends, within the [limits](#limits) below. It keeps the room that you're in, and each room's scene, turn, undos, redos and best escape. Once you've escaped from a room, its top line shows your fewest turns.
 
-The save is the file `floorscreen/progress`, under `XDG_STATE_HOME` if that's set, and else under `~/.local/state`. **Remove that file to start over.** An empty `progress.lock` beside it keeps a second game out, and can be left there.
+The save is the file `floorscreen/progress`, under `XDG_STATE_HOME` if that's set, and else under `~/.local/state`. **Remove that file to start over.** An empty `progress.lock` beside it keeps a second game out for as long as it's there, and needn't be removed.
 
 | Option | What it does |
 |-|-|
 | `--save FILE` | Uses that file instead, with `FILE.lock` beside it. Its folder must exist |
 | `--no-save` | Reads and writes nothing |
 
-If a save fails, the room's page says "Not saved" and why, and the game tries again at each change and as it ends. It won't start on a save that it can't read, or that another game is using, or with no folder to save in, as when the save is a link into a missing folder. It then says why, exits with status 1, and leaves the file as it was.
+If a save fails, the room's page says "Not saved" and why, and the game tries again at each change and as it ends. So saving resumes once a folder or a drive that was away is back, but never over a file that something else has changed.
+
+The game won't start on a save that it can't read, or that another game is using, or with no folder to save in, as when the save is a link into a missing folder. It then says why, exits with status 1, and leaves the file as it was.
 
 If a release changes a room's layout or camera, that room alone starts afresh, and the title page says so. The save stays just as it is until you go past that page, so you can still quit and go back to the other release.
+
+## Limits
+- A signal gives the game five seconds to end, so a slow disk or a stalled terminal can lose the last moves.
+- In a terminal that's too small, the question about quitting shows without "Not saved".
+- A save's folder that's removed during play isn't made again, and its lock goes with it, so a second game can then start on the same save.
+- An arrow key that arrives in two parts, as it may over a slow link, can be taken for a letter, and so walk the wrong way.
 
 ## What's proved
 These hold for any room, and any move that finishes without a panic.
@@ -69,7 +77,7 @@ These hold for any room, and any move that finishes without a panic.
 - In the same release, that progress is never refused, and brings back the room that you were in, and exactly each room's scene, best escape and every scene that undo or redo could reach.
 - A game opens with a changed room to tell you of exactly when one of its rooms isn't in the save. While it has yet to tell you, it never asks for a save, however it ends. That the title page really shows the notice before a key can put it away is only tested.
 - Opening a save only reads, apart from making its default folder and taking its lock.
-- The game writes the file only after finding that it's missing, or still holds what the game remembers reading or writing. A save succeeds only if the new bytes were written and synced to the disk, or were in the file already.
+- The game writes the file only after finding that it's missing, or still holds what the game remembers reading or writing, which for a file that went away is its SHA-256. A save succeeds only if the new bytes were written and synced to the disk, or were in the file already.
 
 **The screen**
 - The forecast line has each label followed by the word for that move's own outcome.
@@ -92,7 +100,8 @@ These hold for any room, and any move that finishes without a panic.
 - That every character and wall can be seen, in 256 colors, in 16 and in none.
 - That with `--no-save`, `q` asks on every page, or quits at once if there's nothing to lose, and that any other answer than `y` takes the question away, and leaves the screen as it was.
 - That the help and the legend name the glyphs, and fit on the page.
-- That the game is saved within a second, and by `q`, Ctrl-C, Ctrl-Z, SIGTERM and a hang-up, and opens after a kill or a power cut. These tests run the whole program on a simulated machine, whose disk fills, fails and slows down. They also cover "Not saved", the options, where the file is, and two games at once.
+- That the game is saved within a second, and by `q`, Ctrl-C, Ctrl-Z, SIGTERM and a hang-up, given a disk and a terminal that keep up, and opens after a kill or a power cut. These tests run the whole program on a simulated machine, whose disk fills, fails and slows down. They also cover "Not saved", the options, where the file is, and two games at once.
+- That saving resumes when the save comes back untouched, and that one that was changed is left alone, after any mix of failed saves, unplugging and moving the file. Also that a link is opened or refused as the place that it leads to would be.
 - That a save that's cut short, or has any one byte changed, is refused. A checksum guards against accidents, and not against forgery.
 - That the screen is the same after stopping and starting as it would have been without, and what the title page says.
 - That only a changed room starts afresh, and that the file stays as it is until you're past the notice, however the game stops. `slow/releases.py` also builds two other releases, one with a shorter bench and one with a lower par, and opens a save in each.
