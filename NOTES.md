@@ -47,7 +47,7 @@
 - The help fits 80 by 24. It names `▓▓`, `·░`, `><` and the rail, and says that over the display, the right half of a rail's cell tells whether it will hold her.
 - The legend under the room always names `()`.
 - The view turns about a cell. If the display has no middle cell, it's the one that's copied to just above or left of the middle.
-- There's something to lose when any room has a ✓, a ★, or a move or restart that could be undone or redone. Then `q` saves it first, unless the title page has yet to tell her of a changed room. If that fails, or with `--no-save`, it asks whether to quit, on every page, and says that progress will be lost and that `y` quits. Otherwise it quits at once.
+- There's something to lose when any room has a ✓, a ★, or a move or restart that could be undone or redone. Then `q` saves it first, except on a title page that names a changed room. If that save fails, or with `--no-save`, it asks whether to quit, on every page, and says that progress will be lost and that `y` quits. Otherwise it quits at once.
 - At the question, `y` quits with status 0. Any other key only takes the question away, even `q` or Ctrl-Z, and so does a paste. A change of size leaves it up, and so does a key that the terminal library can't name, such as the keypad's middle one.
 - `y` does nothing at other times. Ctrl-C and signals try to save, and end the game, asked or not. A signal allows that only five seconds, as README.md's limits say.
 - In a terminal that's too small for the preview, the game takes no key but quit and the answer to its question.

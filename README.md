@@ -69,7 +69,7 @@ These hold for any room, and any move that finishes without a panic.
 - Redo only brings back a scene that you had in that room, and changes no mark or best. Each undo adds one to what can be redone, each redo takes one away, and a new move or a restart leaves none. With none left, redo changes nothing.
 - Every escape earns ✓, or ★ if it's within par, and nothing else earns either. No key takes one away, or turns a ★ into a ✓.
 - A room doesn't change while you're in another.
-- While any room has a mark or anything to undo or redo, the game quits only after it's told that this very progress is saved, or after you answer its question with `y` or `Y`, or before you're past a title page that names a changed room, where no key changes your progress. With none of those, every room is just as a new game has it. Ctrl-C and signals never ask.
+- While any room has a mark or anything to undo or redo, the game quits only after it's told that this very progress is saved, or after you answer its question with `y` or `Y`. The one exception is before you're past a title page that names a changed room, when no key can change your progress. With no mark and nothing to undo or redo, every room is just as a new game has it. Ctrl-C and signals never ask.
 - Being asked, and answering, changes no room, mark, undo or redo, nor the page that you're on.
 
 **Saving**
@@ -96,7 +96,7 @@ These hold for any room, and any move that finishes without a panic.
 - That "i redo" hides nothing else on the page, and that a save from before there was redo still opens.
 - That a copy's color counts the times that it was copied.
 - That each room is built as it's drawn and can be escaped in its par, and none by just walking and waiting. Nothing checks that a par can't be beaten.
-- That each hint leads out. The tests have the moves that it describes written out, and add a wait at each place that it allows. For all but Freeze Frame and Follow Spot, they also try every place for the bench and the camera that fits its words.
+- That each hint leads out. The tests have the moves that it describes written out, and add a wait at each place that it allows. For all but Freeze Frame and Follow Spot, they also try every place for the bench and the camera that fits its words, as src/hints.tests reads them.
 - That every character and wall can be seen, in 256 colors, in 16 and in none.
 - That with `--no-save`, `q` asks on every page, or quits at once if there's nothing to lose, and that any other answer than `y` takes the question away, and leaves the screen as it was.
 - That the help and the legend name the glyphs, and fit on the page.
