@@ -25,10 +25,12 @@ The room is on the left, and the next picture is on the right. In the room, `++`
 
 Every capital but `T` does what its small letter does, so Caps Lock can be on.
 
+An escape earns ✓, or ★ if it's within the room's par, which is the shortest known way out. The top line shows those marks and your fewest turns, and undo doesn't take them away.
+
 To try it, press Enter and type `waww` and a space. The bench is now in the view, and its copy bridges the display. Then `dwdddddddddd` takes you round the bench and out.
 
 ## Saving
-The game saves as you play, and as it ends, within the [limits](#limits) below. It keeps the room that you're in, and each room's scene, turn, undos, redos and best escape. Once you've escaped from a room, its top line shows your fewest turns.
+The game saves as you play, and as it ends, within the [limits](#limits) below. It keeps the room that you're in, and each room's scene, turn, undos, redos and best escape.
 
 The save is the file `floorscreen/progress`, under `XDG_STATE_HOME` if that's set, and else under `~/.local/state`. **Remove that file to start over.** An empty `progress.lock` beside it keeps a second game out for as long as it's there, and needn't be removed.
 
