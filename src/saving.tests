@@ -124,6 +124,21 @@ test "what was undone can be redone in a later run, in each room" {
   })
 }
 
+// An earlier release wrote this, after the keys that are typed below.
+const with_redo: [u8] = embed "with_redo.save"
+
+test "a save has the same bytes as in earlier releases, and opens as it did" {
+  at_home(() => {
+    end_with(start_on("Turn 0,", "--save game"), "wawwdwdddddddddd\raaaaagwddruuq")
+    expect read_file_bytes("game") == with_redo
+
+    game = start_on("Turn 8,", "--save game")
+    expect ["2. Tracking Shot", "★ · ·", "g let go", "i redo 2"].all(part => shows(game, part))
+    press(game, "ii", "Turn 0,")
+    expect not shows(game, "i redo")
+  })
+}
+
 test "q saves a move that could only be redone" {
   at_home(() => {
     end_with(start_on("Turn 0,"), "wuq")
@@ -248,6 +263,36 @@ test "a changed room's progress stays in the save until she's past the title pag
     later = launch()
     expect not shows(later, "afresh")
     press(later, "\r", "Turn 0, par 26")
+  })
+}
+
+test "the title page names the changed rooms once, and no move is taken or saved behind it" {
+  at_home(() => {
+    end_with(start_on("Turn 0,"), "wnanaq")
+    var saved = Progress.decode(read_file_bytes(usual_file) else [])
+    saved.rooms[0].plan.shift.1 += 1
+    saved.rooms[1].plan.drawing = saved.rooms[1].plan.drawing.replace("aaaaa#", "aaaa##")
+    write_file(usual_file, saved.encode())
+
+    game = launch()
+    title = screen_of(game)
+    expect shows(game, "Rooms 1 and 2 start afresh, since they've changed.")
+    expect shows(game, "Press Enter to carry on in room 3, Dutch Angle.")
+    game.type_text("wn")
+    wait(1s)
+    expect screen_of(game).runs() == title.runs() and read_file_bytes(usual_file) == saved.encode()
+
+    // Escape takes a moment to tell from the start of another key.
+    game.type_text("\x1b")
+    expect becomes_true(1s, () => shows(game, "3. Dutch Angle") and shows(game, "Turn 1,"))
+    press(game, "?", "Press Enter to play.")
+    expect not shows(game, "afresh")
+    end_with(game, "q")
+
+    later = launch()
+    expect not shows(later, "afresh")
+    press(later, "\rp", "2. Tracking Shot")
+    expect shows(later, "Turn 0,")
   })
 }
 
@@ -429,6 +474,27 @@ test "a link into a folder that exists is saved through, and stays a link" {
   })
 }
 
+test "a chain of links is refused until its folder is there, and then shares that file's lock" {
+  at_home(() => {
+    main_host().run_function(() => {
+      file_details.make_symlink("b", "a")
+      file_details.make_symlink("usb/progress", "b")
+    })
+
+    before = everything_on_disk()
+    expect_refusal("--save a", "a", "its folder is missing")
+    expect everything_on_disk() == before
+
+    main_host().run_function(() => io.make_folders("usb"))
+    first = start_on("Turn 0,", "--save a")
+    press(first, "w", "Turn 1,")
+    wait(1s)
+    expect_refusal("--save usb/progress", "usb/progress", "another running game is using it")
+    end_with(first, "q")
+    expect main_host().run_function(() => io.list_names("usb")) == ["progress", "progress.lock"]
+  })
+}
+
 test "--help says where the save is, and how to start over" {
   at_home(() => {
     help = run_command("--help").stdout
@@ -512,6 +578,29 @@ test "the notice and the offer to redo don't hide each other" {
   })
 }
 
+test "the notice shows with the question, but not on the help alone or in a small terminal" {
+  notice = "Not saved: it isn't a save of this game."
+  at_home(() => {
+    game = start_on("Turn 0,", "--save game")
+    press(game, "w", "Turn 1,")
+    wait(1s)
+    write_file("game", "hello")
+    press(game, "a", "Turn 2,")
+    expect becomes_true(1s, () => shows(game, notice))
+    press(game, "?", "Press Enter to play.")
+    expect not shows(game, "Not saved")
+    press(game, "q", "Quit?")
+    expect shows(game, notice)
+
+    game.resize(79, 24)
+    wait(1s)
+    expect screen_of(game).text().words().list().join(" ")
+      == "Quit? Your progress will be lost. Press y to quit, or any other key to play on."
+    end_with(game, "y")
+    expect game.stderr().contains("not saved to") and read_file_bytes("game") == "hello".bytes
+  })
+}
+
 test "Ctrl-Z saves before it suspends the game" {
   at_home(() => {
     game = start_on("Turn 0,")
@@ -548,6 +637,25 @@ test "saving resumes at the next move once the folder is back" {
   })
 }
 
+test "saving resumes at a change of room, and not with time or a hint" {
+  at_home(() => {
+    game = with_the_folder_away()
+    rename("e", "d")
+    wait(2s)
+    press(game, "h", "Walk into the bench")
+    wait(1s)
+    expect shows(game, "Not saved: its folder is missing.")
+    press(game, "n", "2. Tracking Shot")
+    wait(1s)
+    expect not shows(game, "Not saved")
+    game.signal(:kill)
+
+    later = launch("--save d/save")
+    expect shows(later, "carry on in room 2")
+    press(later, "\rp", "Turn 2,")
+  })
+}
+
 test "q saves and quits at once when the folder is back" {
   at_home(() => {
     game = with_the_folder_away()
@@ -569,6 +677,25 @@ test "a save that was changed while its folder was away isn't overwritten" {
     press(game, "q", "Quit?")
     end_with(game, "y")
     expect read_file_bytes("d/save") == other
+  })
+}
+
+test "a save that's moved aside is made again, and is still saved to if it's put back" {
+  at_home(() => {
+    game = start_on("Turn 0,", "--save game")
+    press(game, "w", "Turn 1,")
+    wait(1s)
+    rename("game", "aside")
+    press(game, "a", "Turn 2,")
+    wait(1s)
+    expect read_file_bytes("game") is not none and not shows(game, "Not saved")
+
+    rename("aside", "game")
+    press(game, "w", "Turn 3,")
+    wait(1s)
+    expect not shows(game, "Not saved")
+    end_with(game, "q")
+    _ = start_on("Turn 3,", "--save game")
   })
 }
 
