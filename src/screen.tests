@@ -1,25 +1,15 @@
 // A player has only the screen. These tests type into the view, and after every key they compare
 // what it shows with what the plain model says will happen.
 import colors { ColorSupport }
-import extra/term_ui as ui
 import extra/tui { Color, Frame, Run, Style }
 import ./app { App }
 import ./gallery { exhibits }
 import ./helpers { escapes }
 import ./looks { Look }
 import ./model { Cell, Detour, Lit, Model, RoomNumber, detour_keys }
+import ./player { Player }
 import ./preview { Outcome }
 import ./progress { Progress }
-import ./view
-
-type Player { app: App, session: ui.Session }
-
-fn Player.new() -> Player { Player { app: App.new(), session: ui.Session.new((80, 24)) } }
-
-fn Player.press(edit self, keys: Str) -> Frame {
-  @session.send_keys(keys, uses_alt: false)
-  @session.render((edit provider) => with ui.View = edit provider { view.show(edit @app) })
-}
 
 table word_for(outcome: Outcome) -> Str {
   :blocked => "blocked"
@@ -439,26 +429,25 @@ fn expect_careful_quit(keys: Str, size: (Int, Int), answers: [Text]) {
   var player = Player.new(), evening = Evening.new()
   for key in keys.chars { evening.press(key) }
   _ = player.press(keys)
-  player.session.resize(size)
-  (screen, app) = (player.press(""), copy player.app)
+  (screen, app) = (player.resize(size), copy player.app)
   expect not asks_to_quit(screen)
   if not evening.has_something_to_lose() {
     _ = player.press("q")
-    expect player.session.has_quit()
+    expect player.has_quit()
     return
   }
 
   for answer in answers {
     if answer is "y" | "Y" { continue }
 
-    expect asks_to_quit(player.press("q")) and not player.session.has_quit()
+    expect asks_to_quit(player.press("q")) and not player.has_quit()
     expect (answer, player.press(answer).runs()) == (answer, screen.runs())
     expect player.press("y").runs() == screen.runs()
-    expect player.app == app and not player.session.has_quit()
+    expect player.app == app and not player.has_quit()
   }
 
   _ = player.press("qy")
-  expect player.session.has_quit()
+  expect player.has_quit()
 }
 
 test "q asks just when there's something to lose, and only y then quits" (
@@ -484,7 +473,7 @@ test "on every page, any other key only takes the question away" {
 test "with something to lose, no single key ends the game" {
   var player = Player.new()
   _ = player.press(each("\rw", "\rw?") + each(all_keys))
-  expect not player.session.has_quit()
+  expect not player.has_quit()
 }
 
 test "every capital but T does what its small letter does" {
@@ -495,13 +484,12 @@ test "every capital but T does what its small letter does" {
   var small = Player.new(), capital = Player.new()
   expect capital.press("{before}{letter.upper_ascii()}").runs()
     == small.press("{before}{letter}").runs()
-  expect capital.app == small.app and capital.session.has_quit() == small.session.has_quit()
+  expect capital.app == small.app and capital.has_quit() == small.has_quit()
 }
 
 // The game is stopped, and started again from the bytes of its save.
 fn Player.restarted(self) -> Player {
-  app = App.resumed(Progress.decode(@app.progress().encode()))
-  Player { app, session: ui.Session.new((80, 24)) }
+  Player.new(App.resumed(Progress.decode(@app.progress().encode())))
 }
 
 test "stopping and starting again changes nothing, however often it's done" (

@@ -1,25 +1,14 @@
-// A Session runs the view with no terminal. There's no saver either, as with --no-save.
 import ./board
 import ./gallery { exhibits }
 import ./helpers { escapes }
 import ./looks
 import ./plan { Plan }
-
-// Returns the text on the screen after these keys are typed, once the title page is closed.
-fn screen_after(keys: Str) -> Text {
-  var app = App.new(), session = ui.Session.new((80, 24))
-  session.send_keys("\r{keys}", uses_alt: false)
-  render(edit session, edit app)
-}
+import ./player { Player, screen_after }
 
 // The screen without the offer of just one redo, which it has to have.
 fn less_one_redo(screen: Str) -> Text {
   expect screen.contains("i redo 1\n")
   screen.replace("i redo 1\n", "\n").lines().map(line => line.trim_end()).join("\n")
-}
-
-fn render(edit session: ui.Session, edit app: App) -> Text {
-  session.render((edit provider) => with ui.View = edit provider { show(edit app) }).text()
 }
 
 test "the arrows and the letters walk alike" {
@@ -58,19 +47,17 @@ test "each move is marked with what it would do" {
 }
 
 test "a terminal that's too small says so, and takes no moves until it's larger" {
-  var app = App.new(), session = ui.Session.new(each((79, 24), (80, 23)))
-  app.toggle_help()
-  session.send_keys("w")
-  expect render(edit session, edit app).contains("Please enlarge")
-  session.resize((80, 24))
-  expect render(edit session, edit app).contains("Turn 0")
+  var player = Player.new()
+  _ = (player.press("\r"), player.resize(each((79, 24), (80, 23))))
+  expect player.press("w").text().contains("Please enlarge")
+  expect player.resize((80, 24)).text().contains("Turn 0")
 }
 
 test "a screen of any size can be drawn" (columns: u8, rows: u8) {
-  var app = App.new(), session = ui.Session.new((Int(columns), Int(rows)))
-  _ = render(edit session, edit app)
-  app.toggle_help()
-  _ = render(edit session, edit app)
+  size = (Int(columns), Int(rows))
+  var player = Player.new(size: size)
+  _ = player.press("")
+  _ = (player.resize((80, 24)), player.press("\r"), player.resize(size))
 }
 
 test "the rail is drawn, and the trolley shows which way the camera faces" {
@@ -129,8 +116,8 @@ test "the rail shows over a lit cell too" {
 }
 
 test "the game opens on the help, which takes no moves, and ? brings it back" {
-  var app = App.new(), session = ui.Session.new((80, 24))
-  expect render(edit session, edit app).contains("Press Enter to play.")
+  var player = Player.new()
+  expect player.press("").text().contains("Press Enter to play.")
   expect screen_after("w?").contains("Press Enter to play.")
   expect screen_after(each("w?wwur?", "w?n\r", "w? ")) == screen_after("w")
 }
@@ -264,24 +251,18 @@ test "a copy's color counts the times that it was copied, wherever its source is
 }
 
 test "a terminal that's too small takes no key but quit" {
-  var app = App.new(), session = ui.Session.new(each((79, 24), (80, 23)))
-  app.toggle_help()
-  app.act(:wait)
-  app.act(:wait)
-  app.undo()
-  before = copy app
-  session.send_keys(each(" ", "u", "i", "r", "n", "p", "h", "?"))
-  _ = render(edit session, edit app)
-  expect app == before and not session.has_quit()
-  session.send_keys("qy")
-  _ = render(edit session, edit app)
-  expect session.has_quit()
+  var player = Player.new()
+  _ = (player.press("\r  u"), player.resize(each((79, 24), (80, 23))))
+  before = copy player.app
+  _ = player.press(each(" ", "u", "i", "r", "n", "p", "h", "?"))
+  expect player.app == before and not player.has_quit()
+  _ = player.press("qy")
+  expect player.has_quit()
 }
 
 test "a larger terminal has the whole page in its middle" {
-  var app = App.new(), session = ui.Session.new((100, 30))
-  session.send_keys("\rwaww")
-  large = render(edit session, edit app)
+  var player = Player.new(size: (100, 30))
+  large = player.press("\rwaww").text()
   for row, line in screen_after("waww").lines() {
     expect large.lines()[row + 3] == if line.is_empty() { "" } else { " ".repeat(10) + line }
   }
@@ -361,41 +342,44 @@ test "Self-Portrait's hint says which row to cross in, and following it earns a 
 }
 
 test "a slip onto q after an escape doesn't end the game" {
-  var app = App.new(), session = ui.Session.new((80, 24))
-  session.send_keys("\r{escapes[0]}q")
-  _ = render(edit session, edit app)
-  expect not session.has_quit()
-}
-
-fn quits_after(keys: Str) -> Bool {
-  var app = App.new(), session = ui.Session.new((80, 24))
-  session.send_keys("\r{keys}", uses_alt: false)
-  _ = render(edit session, edit app)
-  session.has_quit()
+  var player = Player.new()
+  _ = player.press("\r{escapes[0]}q")
+  expect not player.has_quit()
 }
 
 const question = "Quit? Your progress will be lost."
 
 test "q quits at once if there's no mark and nothing to undo or redo" {
-  expect quits_after(each("q", "sq", "gq", "nh?q"))
+  var player = Player.new()
+  _ = player.press("\r" + each("q", "sq", "gq", "nh?q"))
+  expect player.has_quit()
 }
 
 test "q asks if a move or a restart could be undone or redone, in any room" {
+  var player = Player.new()
   keys = each("wq", "wrq", "wnq", "wuq", "wruuq", "wunq")
-  expect screen_after(keys).contains(question) and not quits_after(keys)
+  expect player.press("\r{keys}").text().contains(question) and not player.has_quit()
 }
 
 test "the question keeps what could be redone, and is asked in another room too" {
-  undone = "wawwdwddddd" + "u".repeat(11)
-  expect screen_after("{undone}q").contains(question) and not quits_after("{undone}q")
-  expect screen_after("{undone}qx") == screen_after(undone)
-  expect screen_after(undone).contains("Turn 0,") and screen_after(undone).contains("i redo 11")
-  expect screen_after("{undone}qxnq").contains(question) and quits_after("{undone}qxnqy")
+  var player = Player.new()
+  undone = player.press("\rwawwdwddddd" + "u".repeat(11)).text()
+  expect undone.contains("Turn 0,") and undone.contains("i redo 11")
+  expect player.press("q").text().contains(question) and not player.has_quit()
+  expect player.press("x").text() == undone
+  expect player.press("nq").text().contains(question)
+  _ = player.press("y")
+  expect player.has_quit()
 }
 
 test "the answer makes no move, and y quits only straight after the question" {
   expect screen_after(each("wqw", "wqwy", "wqwyqq")) == screen_after("w")
-  expect not quits_after("wqwyqq") and quits_after("wqwyqqqy")
+
+  var player = Player.new()
+  _ = player.press("\rwqwyqq")
+  expect not player.has_quit()
+  _ = player.press("qy")
+  expect player.has_quit()
 }
 
 test "a star is something to lose, even with every move undone" {
@@ -405,24 +389,24 @@ test "a star is something to lose, even with every move undone" {
 }
 
 test "a change of size leaves the question up" {
-  var app = App.new(), session = ui.Session.new((80, 24))
-  session.send_keys("\rw")
-  before = render(edit session, edit app)
-  session.resize((60, 20))
-  session.send_keys("q")
-  expect render(edit session, edit app).contains(question)
-  session.resize((80, 24))
-  expect render(edit session, edit app).contains(question)
-  session.send_keys(" ")
-  expect render(edit session, edit app) == before
+  var player = Player.new()
+  before = player.press("\rw").text()
+  _ = player.resize((60, 20))
+  expect player.press("q").text().contains(question)
+  expect player.resize((80, 24)).text().contains(question)
+  expect player.press(" ").text() == before
 }
 
 test "the game can be played with Caps Lock on" {
-  way = "WAWWDWDDDDDDDDDD"
-  expect screen_after(way).contains("You're out, in 16 turns.") and screen_after(way).contains("★")
-  expect screen_after("{way}U").contains("Turn 15")
-  expect screen_after("{way}UN").contains("2. Tracking Shot")
-  expect quits_after("{way}UNQY") and not quits_after("{way}UNQ")
+  var player = Player.new()
+  out = player.press("\rWAWWDWDDDDDDDDDD").text()
+  expect out.contains("You're out, in 16 turns.") and out.contains("★")
+  expect player.press("U").text().contains("Turn 15")
+  expect player.press("N").text().contains("2. Tracking Shot")
+  _ = player.press("Q")
+  expect not player.has_quit()
+  _ = player.press("Y")
+  expect player.has_quit()
 }
 
 test "T still turns the view the other way from t" {
