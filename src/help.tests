@@ -1,3 +1,5 @@
+import ./player { screen_after }
+
 // A game that was saved in this room, by a release in which the `changed` rooms had other cameras.
 fn resumed_in(room: Int, changed: [Size] = []) -> App {
   var app = App.new()
@@ -42,4 +44,27 @@ test "the help that comes back later is the usual one" {
   app.toggle_help()
   app.toggle_help()
   expect foot_of(app) == ["", "Press Enter to play."]
+}
+
+test "the help explains the marks for what's coming and going" {
+  expect screen_after("?").contains("++ lit next turn, so safe")
+  expect screen_after("?").contains("-- dark next turn, so not safe")
+}
+
+test "the help explains the view on walls and on the display, a fall, and the rail" {
+  expect screen_after("p?").contains(
+    each(
+      "▓▓ a wall in the view",
+      "·░ dark display in the view",
+      ">< you, fallen or about to fall",
+      "── the trolley's rail, overhead",
+      "Over the display, the right half of a",
+      "rail's cell tells if it will hold you:",
+      "─+ ─: ─) will, and ─- ─╌ │. won't.",
+    )
+  )
+}
+
+test "the help lists the key for redo" {
+  expect screen_after("?").contains("u i        undo, or redo")
 }

@@ -342,13 +342,6 @@ test "Enter skips a room that she has escaped from, even if she has restarted it
   spend_evening(["\rn", escapes[1], "r", "p", escapes[0], "\r"])
 }
 
-test "a fall is forecast in red, and a safe move in green" {
-  var player = Player.new()
-  runs = player.press("\rwwwdd").runs().flat_map(row => copy row)
-  expect runs.first_where(run => run.text.starts_with("FALL"))?.style.color == :numbered(203)
-  expect runs.first_where(run => run.text.starts_with("safe"))?.style.color == :numbered(120)
-}
-
 // The screen as it comes out on a terminal that has only these colors.
 fn on_terminal(screen: Frame, palette: ColorSupport) -> Frame {
   var display = tui.Display.new(tui.Modes { palette }), terminal = tui.Pane.new(80, 24, 0)

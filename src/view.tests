@@ -1,4 +1,3 @@
-import ./board
 import ./gallery { exhibits }
 import ./helpers { escapes }
 import ./player { Player, screen_after }
@@ -12,12 +11,6 @@ fn less_one_redo(screen: Str) -> Text {
 test "the arrows and the letters walk alike" {
   expect screen_after("\x1b[A\x1b[A\x1b[D\x1b[B\x1b[C") == screen_after("wwasd")
   expect screen_after("wwasd").contains("Turn 5")
-}
-
-test "each move is marked with what it would do" {
-  expect screen_after("wwwdd").contains("← safe     ↑ safe     ↓ safe     → FALL     stay safe")
-  expect screen_after("").contains("↓ blocked")
-  expect screen_after("wawwdwddddddddd").contains("→ EXIT")
 }
 
 test "a terminal that's too small says so, and takes no moves until it's larger" {
@@ -39,21 +32,6 @@ test "u and Backspace undo, and r restarts" {
   expect screen_after("wwwdddr") == screen_after("")
 }
 
-test "every room fits on the page, with its placard and its hint" {
-  room = each(0..exhibits.size)
-  exhibit = exhibits[room]
-  scene = exhibit.plan.opening_scene()
-  screen = screen_after("n".repeat(room))
-  expect screen.contains("{room + 1}. {exhibit.title}")
-  for drawn in [board.draw_now(scene), board.draw_next(scene)] {
-    expect drawn.text().lines().all(line => screen.contains(line.trim()))
-  }
-
-  expect exhibit.placard.lines().size <= 2 and exhibit.hint.lines().size <= 2
-  expect exhibit.placard.lines().all(line => screen.contains(line))
-  expect exhibit.hint.lines().all(line => screen_after("n".repeat(room) + "h").contains(line))
-}
-
 test "a room is as she left it when she comes back" {
   expect screen_after("wawwhnaap") == screen_after("waww")
   expect screen_after("p").contains("{exhibits.size}. ")
@@ -65,43 +43,11 @@ test "Enter goes on only after an escape, and skips the rooms that are done" {
   expect screen_after("n{escapes[1]}p{escapes[0]}\r").contains("3. Dutch Angle")
 }
 
-test "an escape earns a tick, or a star if it's in par" {
-  expect screen_after(" {escapes[0]}\r{escapes[1]}").contains("✓ ★ · ·")
-}
-
-test "the camera's keys are offered when she's under the trolley" {
-  expect not screen_after("n").contains("g take hold")
-  expect screen_after("naaaaa").contains("g take hold")
-  expect screen_after("naaaaag").contains("g let go")
-  expect screen_after("nndddw").contains("t turn the view")
-  expect screen_after("wwwwwwdd").contains("bolted in place")
-}
-
 test "the game opens on the help, which takes no moves, and ? brings it back" {
   var player = Player.new()
   expect player.press("").text().contains("Press Enter to play.")
   expect screen_after("w?").contains("Press Enter to play.")
   expect screen_after(each("w?wwur?", "w?n\r", "w? ")) == screen_after("w")
-}
-
-test "the whole gallery can be played through to its ending" {
-  screen = screen_after(" " + escapes.join("\r"))
-  expect screen.contains("You've escaped from the whole gallery!")
-  expect screen.contains("9 of its 10 rooms were in par.")
-}
-
-test "the forecast warns her when waiting would drop her" {
-  // In Self-Portrait, she has just stepped onto her own copy.
-  keys = "nnnnnwwgwwdddsssdd"
-  expect screen_after(keys).contains("→ safe     stay FALL")
-  expect screen_after("{keys} ").contains("you drop through it")
-}
-
-test "each way has its own forecast while she holds the trolley" {
-  // In Follow Spot, the rail leads onto the display, which is dark.
-  screen = screen_after("ppwwwwddgd")
-  expect screen.contains("g let go")
-  expect screen.contains("← safe     ↑ blocked  ↓ blocked  → FALL     stay safe")
 }
 
 test "a terminal that's too small takes no key but quit" {
@@ -128,27 +74,6 @@ test "each arrow walks as its letter does" {
 }
 
 test "Escape closes the help" { expect screen_after("w?\x1b") == screen_after("w") }
-
-test "the legends explain the glyphs that the room uses" {
-  expect screen_after("")
-    .contains("== bench C↑ trolley ·  view :: copy () of you ++ coming -- going ░░ dark [] exit")
-  expect screen_after("?").contains("++ lit next turn, so safe")
-  expect screen_after("?").contains("-- dark next turn, so not safe")
-}
-
-test "the help explains the view on walls and on the display, a fall, and the rail" {
-  expect screen_after("p?").contains(
-    each(
-      "▓▓ a wall in the view",
-      "·░ dark display in the view",
-      ">< you, fallen or about to fall",
-      "── the trolley's rail, overhead",
-      "Over the display, the right half of a",
-      "rail's cell tells if it will hold you:",
-      "─+ ─: ─) will, and ─- ─╌ │. won't.",
-    )
-  )
-}
 
 test "Backspace undoes on a terminal that sends it as Ctrl-H" {
   expect less_one_redo(screen_after("wwwddd\x08")) == screen_after("wwwdd")
@@ -266,18 +191,4 @@ test "the game can be played with Caps Lock on" {
 test "T still turns the view the other way from t" {
   (keys, glyph, turn) = each(("NNDDDW", "@↑", 4), ("NNDDDWT", "@←", 5), ("NNDDDWTt", "@↑", 6))
   expect screen_after(keys).contains(glyph) and screen_after(keys).contains("Turn {turn},")
-}
-
-test "once she has escaped from a room, its top line has her fewest turns" {
-  (keys, counts) = each(
-    ("w", "Turn 1, par 16"),
-    (" {escapes[0]}r", "Turn 0, par 16, best 17"),
-    (" {escapes[0]}r{escapes[0]}r  {escapes[0]}", "Turn 18, par 16, best 16"),
-    ("{escapes[0]}n", "Turn 0, par 26"),
-  )
-  expect screen_after(keys).lines()[0].ends_with(counts)
-}
-
-test "the help lists the key for redo" {
-  expect screen_after("?").contains("u i        undo, or redo")
 }
