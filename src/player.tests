@@ -1,6 +1,6 @@
 // The one way that tests type at the view. There's no terminal, and no saver, as with --no-save.
 import extra/term_ui as ui
-import extra/tui { Frame }
+import extra/tui { Frame, Run, Style }
 import ./app { App }
 import ./view
 
@@ -28,4 +28,16 @@ pub fn Player.has_quit(self) -> Bool { @session.has_quit() }
 pub fn screen_after(keys: Str) -> Text {
   var player = Player.new()
   player.press("\r{keys}").text()
+}
+
+// Each character of a row of the screen, with its style.
+pub fn cells_of(runs: [Run]) -> List<(Char, Style)> {
+  runs.flat_map(run => run.text.char_list().map(char => (char, run.style)))
+}
+
+// The count after "i redo", if the page has one.
+pub fn redos_offered(screen: Frame) -> Int? {
+  text = screen.text()
+  rest = try text.cut_text("i redo").1
+  rest.cut('\n').0.trim().to_int() else panic("it doesn't say how many times")
 }

@@ -1,13 +1,13 @@
 // A player has only the screen. These tests type into the view, and after every key they compare
 // what it shows with what the plain model says will happen.
-import colors { ColorSupport }
-import extra/tui { Color, Frame, Run, Style }
+import extra/tui { Frame, Style }
 import ./app { App }
 import ./gallery { exhibits }
 import ./helpers { escapes }
+import ./legibility { expect_legible }
 import ./looks { Look }
 import ./model { Cell, Detour, Lit, Model, RoomNumber, detour_keys }
-import ./player { Player }
+import ./player { Player, cells_of, redos_offered }
 import ./preview { Outcome }
 import ./progress { Progress }
 
@@ -105,13 +105,9 @@ fn next_look(model: Model, next: Map<Cell, Lit>, cell: Cell) -> Look {
 }
 
 // What's on the screen below a caption and to its right, as a board's cells.
-type Board { rows: List<List<(Char, Style)>>, left: Int }
+pub data Board { rows: List<List<(Char, Style)>>, left: Int }
 
-fn cells_of(runs: [Run]) -> List<(Char, Style)> {
-  runs.flat_map(run => run.text.char_list().map(char => (char, run.style)))
-}
-
-fn Board.under(screen: Frame, caption: Str) -> Board {
+pub fn Board.under(screen: Frame, caption: Str) -> Board {
   lines = screen.text().lines().map(line => copy line)
   row = lines.find_where(line => line.contains(caption)) else panic("{caption} isn't shown")
   Board {
@@ -256,13 +252,6 @@ fn Evening.message(self) -> Text {
   }
 }
 
-// The count after "i redo", if the page has one.
-fn redos_offered(screen: Frame) -> Int? {
-  text = screen.text()
-  rest = try text.cut_text("i redo").1
-  rest.cut('\n').0.trim().to_int() else panic("it doesn't say how many times")
-}
-
 fn expect_evening(screen: Frame, evening: Evening) {
   text = screen.text()
   expect text.contains("Press Enter to play.") == evening.shows_help
@@ -340,63 +329,6 @@ test "the gallery ends only once every room has been escaped, whichever is left 
 
 test "Enter skips a room that she has escaped from, even if she has restarted it since" {
   spend_evening(["\rn", escapes[1], "r", "p", escapes[0], "\r"])
-}
-
-// The screen as it comes out on a terminal that has only these colors.
-fn on_terminal(screen: Frame, palette: ColorSupport) -> Frame {
-  var display = tui.Display.new(tui.Modes { palette }), terminal = tui.Pane.new(80, 24, 0)
-  _ = terminal.push(display.draw(screen))
-  terminal.frame(0)
-}
-
-test "in 16 colors, a wall isn't the color of the floor" {
-  var player = Player.new()
-  room = Board.under(on_terminal(player.press("\r"), :ansi16), "NOW")
-  (wall, floor) = (room.rows[1][room.left], room.rows[1][room.left + 2])
-  expect wall.0 == '█' and floor.0 == ' '
-  expect wall.1.color != floor.1.background
-}
-
-// The one color that fills a cell, if the eye can make out no shape in it.
-fn solid_color(char: Char, style: Style) -> Color? {
-  color: Color = if style.color is :usual { :white } else { style.color }
-  background: Color = if style.background is :usual { :black } else { style.background }
-  (ink, paper) = if style.reverse { (background, color) } else { (color, background) }
-  if char == '█' { ink } else if char == ' ' or ink == paper { paper } else { none }
-}
-
-// Every character has to show against its background, and no wall may look like an empty space.
-fn expect_legible(screen: Frame) {
-  for palette in [ColorSupport.no_color, :ansi16, :ansi256, :true_color] {
-    var walls = List<Color>(), spaces = List<Color>()
-    for runs in on_terminal(screen, palette).runs() {
-      for (char, style) in cells_of(runs) {
-        color = solid_color(char, style) else continue
-        expect (palette, char) is (_, '█' | ' ')
-        if char == '█' { walls.push_unique(color) } else { spaces.push_unique(color) }
-      }
-    }
-
-    expect (palette, walls.filter(color => spaces.has(color))) == (palette, [])
-  }
-}
-
-test "the help and the way out of every room can be read on any terminal" {
-  var player = Player.new()
-  room = each(0..exhibits.size)
-  expect_legible(player.press(""))
-  expect_legible(player.press("\r" + "n".repeat(room) + "h"))
-  for key in escapes[room].chars { expect_legible(player.press("{key}")) }
-}
-
-test "the question can be read on any terminal" {
-  var player = Player.new()
-  expect_legible(player.press(each("\rwq", "\rw?q")))
-}
-
-test "any detour can be read on any terminal" (room: RoomNumber, from: u8, detour: Detour) {
-  var player = Player.new()
-  expect_legible(player.press("\r" + "n".repeat(room) + detour_keys(room, from, detour)))
 }
 
 fn Evening.has_something_to_lose(self) -> Bool {
