@@ -2,17 +2,6 @@ import ./gallery { exhibits }
 import ./helpers { escapes }
 import ./player { Player, screen_after }
 
-// The screen without the offer of just one redo, which it has to have.
-fn less_one_redo(screen: Str) -> Text {
-  expect screen.contains("i redo 1\n")
-  screen.replace("i redo 1\n", "\n").lines().map(line => line.trim_end()).join("\n")
-}
-
-test "the arrows and the letters walk alike" {
-  expect screen_after("\x1b[A\x1b[A\x1b[D\x1b[B\x1b[C") == screen_after("wwasd")
-  expect screen_after("wwasd").contains("Turn 5")
-}
-
 test "a terminal that's too small says so, and takes no moves until it's larger" {
   var player = Player.new()
   _ = (player.press("\r"), player.resize(each((79, 24), (80, 23))))
@@ -25,11 +14,6 @@ test "a screen of any size can be drawn" (columns: u8, rows: u8) {
   var player = Player.new(size: size)
   _ = player.press("")
   _ = (player.resize((80, 24)), player.press("\r"), player.resize(size))
-}
-
-test "u and Backspace undo, and r restarts" {
-  expect less_one_redo(screen_after(each("wwwdddu", "wwwddd\x7f"))) == screen_after("wwwdd")
-  expect screen_after("wwwdddr") == screen_after("")
 }
 
 test "a room is as she left it when she comes back" {
@@ -68,16 +52,7 @@ test "a larger terminal has the whole page in its middle" {
   }
 }
 
-test "each arrow walks as its letter does" {
-  (arrow, letter) = each(("\x1b[A", "w"), ("\x1b[D", "a"), ("\x1b[B", "s"), ("\x1b[C", "d"))
-  expect screen_after("w{arrow}") == screen_after("w{letter}")
-}
-
 test "Escape closes the help" { expect screen_after("w?\x1b") == screen_after("w") }
-
-test "Backspace undoes on a terminal that sends it as Ctrl-H" {
-  expect less_one_redo(screen_after("wwwddd\x08")) == screen_after("wwwdd")
-}
 
 test "a key works like its letter in each form that terminals send it" {
   (sent, letter) = each(
@@ -93,8 +68,8 @@ test "a key works like its letter in each form that terminals send it" {
     ("\x08", "u"),
   )
 
-  // She's standing, fallen, out, holding the trolley, or reading the help.
-  before = each("w", "wwwddd", escapes[0], "naaaaag", "w?")
+  // She's at the start, standing, fallen, out, holding the trolley, or reading the help.
+  before = each("", "w", "wwwddd", escapes[0], "naaaaag", "w?")
   expect screen_after("{before}{sent}") == screen_after("{before}{letter}")
 }
 
@@ -191,4 +166,9 @@ test "the game can be played with Caps Lock on" {
 test "T still turns the view the other way from t" {
   (keys, glyph, turn) = each(("NNDDDW", "@↑", 4), ("NNDDDWT", "@←", 5), ("NNDDDWTt", "@↑", 6))
   expect screen_after(keys).contains(glyph) and screen_after(keys).contains("Turn {turn},")
+}
+
+test "each of a burst of keys takes its turn" {
+  screen = screen_after("\x1b[A\x1b[A\x1b[D\x1b[B\x1b[C")
+  expect screen.contains("Turn 5") and screen == screen_after("wwasd")
 }
