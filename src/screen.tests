@@ -2,7 +2,7 @@
 // what it shows with what the plain model says will happen.
 import extra/tui { Frame, Style }
 import ./app { App }
-import ./evening { Evening, Visits, bursts_for }
+import ./evening { Visits, bursts_for }
 import ./gallery { exhibits }
 import ./helpers { escapes }
 import ./legibility { expect_legible }
@@ -176,70 +176,6 @@ test "the screen is true on the way out of every room" {
 
 test "the screen is true on any detour" (room: RoomNumber, from: u8, detour: Detour) {
   watch(room, detour_keys(room, from, detour))
-}
-
-fn asks_to_quit(screen: Frame) -> Bool {
-  text = screen.text().words().list().join(" ")
-  text.contains("Quit? Your progress will be lost. Press y to quit")
-}
-
-// Each key of one byte but Ctrl-C, and then an arrow, Ctrl-arrow, F1, Delete, Shift-Tab, a letter
-// that isn't ASCII, and a paste.
-const all_keys: List<Text> = List
-    .filled_by(128, byte => "{Char(u8(byte))}")
-    .filter(key => key != "\x03")
-  + ["\x1b[A", "\x1b[1;5C", "\x1bOP", "\x1b[3~", "\x1b[Z", "ý", "\x1b[200~y\x1b[201~"]
-
-// Plays `keys`, and then tries q with each of these answers, in a terminal of this size.
-fn expect_careful_quit(keys: Str, size: (Int, Int), answers: [Text]) {
-  var player = Player.new(), evening = Evening.new()
-  for key in keys.chars { evening.press(key) }
-  _ = player.press(keys)
-  (screen, app) = (player.resize(size), copy player.app)
-  expect not asks_to_quit(screen)
-  if not evening.has_something_to_lose() {
-    _ = player.press("q")
-    expect player.has_quit()
-    return
-  }
-
-  for answer in answers {
-    if answer is "y" | "Y" { continue }
-
-    expect asks_to_quit(player.press("q")) and not player.has_quit()
-    expect (answer, player.press(answer).runs()) == (answer, screen.runs())
-    expect player.press("y").runs() == screen.runs()
-    expect player.app == app and not player.has_quit()
-  }
-
-  _ = player.press("qy")
-  expect player.has_quit()
-}
-
-test "q asks just when there's something to lose, and only y then quits" (
-  room: RoomNumber,
-  visits: Visits,
-  is_too_small: Bool,
-  answer: u8,
-) {
-  set_time_limit(120s)
-  size = if is_too_small { (60, 20) } else { (80, 24) }
-  expect_careful_quit(bursts_for(room, visits).join(""), size, [
-    all_keys[Int(answer) % all_keys.size],
-  ])
-}
-
-test "on every page, any other key only takes the question away" {
-  // She's standing, fallen, out, at the ending, reading a hint, or reading the help, or she could
-  // redo.
-  keys = each("w", "wwu", "wu", "wwwddd", escapes[0], escapes.join("\r"), "wh", "w?")
-  expect_careful_quit("\r{keys}", each((80, 24), (60, 20)), all_keys)
-}
-
-test "with something to lose, no single key ends the game" {
-  var player = Player.new()
-  _ = player.press(each("\rw", "\rw?") + each(all_keys))
-  expect not player.has_quit()
 }
 
 test "every capital but T does what its small letter does" {

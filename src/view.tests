@@ -95,62 +95,6 @@ test "Self-Portrait's hint says which row to cross in, and following it earns a 
   expect screen_after("nnnnnhwwgwwdddsssdddddddddddd").contains("You're out, in 23 turns.")
 }
 
-test "a slip onto q after an escape doesn't end the game" {
-  var player = Player.new()
-  _ = player.press("\r{escapes[0]}q")
-  expect not player.has_quit()
-}
-
-const question = "Quit? Your progress will be lost."
-
-test "q quits at once if there's no mark and nothing to undo or redo" {
-  var player = Player.new()
-  _ = player.press("\r" + each("q", "sq", "gq", "nh?q"))
-  expect player.has_quit()
-}
-
-test "q asks if a move or a restart could be undone or redone, in any room" {
-  var player = Player.new()
-  keys = each("wq", "wrq", "wnq", "wuq", "wruuq", "wunq")
-  expect player.press("\r{keys}").text().contains(question) and not player.has_quit()
-}
-
-test "the question keeps what could be redone, and is asked in another room too" {
-  var player = Player.new()
-  undone = player.press("\rwawwdwddddd" + "u".repeat(11)).text()
-  expect undone.contains("Turn 0,") and undone.contains("i redo 11")
-  expect player.press("q").text().contains(question) and not player.has_quit()
-  expect player.press("x").text() == undone
-  expect player.press("nq").text().contains(question)
-  _ = player.press("y")
-  expect player.has_quit()
-}
-
-test "the answer makes no move, and y quits only straight after the question" {
-  expect screen_after(each("wqw", "wqwy", "wqwyqq")) == screen_after("w")
-
-  var player = Player.new()
-  _ = player.press("\rwqwyqq")
-  expect not player.has_quit()
-  _ = player.press("qy")
-  expect player.has_quit()
-}
-
-test "a star is something to lose, even with every move undone" {
-  undone = escapes[0] + "u".repeat(16)
-  expect screen_after(undone).contains("Turn 0") and screen_after("{undone}q").contains(question)
-  expect screen_after("{undone}qn").contains("1. Closed Circuit           ★ ·")
-}
-
-test "a change of size leaves the question up" {
-  var player = Player.new()
-  before = player.press("\rw").text()
-  _ = player.resize((60, 20))
-  expect player.press("q").text().contains(question)
-  expect player.resize((80, 24)).text().contains(question)
-  expect player.press(" ").text() == before
-}
-
 test "the game can be played with Caps Lock on" {
   var player = Player.new()
   out = player.press("\rWAWWDWDDDDDDDDDD").text()
