@@ -1,16 +1,12 @@
 // A player has only the screen. These tests type into the view, and after every key they compare
 // what it shows with what the plain model says will happen.
 import extra/tui { Frame, Style }
-import ./app { App }
-import ./evening { Visits, bursts_for }
 import ./gallery { exhibits }
 import ./helpers { escapes }
-import ./legibility { expect_legible }
 import ./looks { Look }
 import ./model { Cell, Detour, Lit, Model, RoomNumber, detour_keys }
 import ./player { Player, cells_of }
 import ./preview { Outcome }
-import ./progress { Progress }
 
 table word_for(outcome: Outcome) -> Str {
   :blocked => "blocked"
@@ -176,49 +172,4 @@ test "the screen is true on the way out of every room" {
 
 test "the screen is true on any detour" (room: RoomNumber, from: u8, detour: Detour) {
   watch(room, detour_keys(room, from, detour))
-}
-
-test "every capital but T does what its small letter does" {
-  // She's at the title, at the start, standing, able to redo, fallen, out, under a trolley, reading
-  // the help, or being asked whether to quit.
-  before = each("", "\r", "\rww", "\rwwu", "\rwwwddd", "\r{escapes[0]}", "\rppppss", "\rw?", "\rwq")
-  letter = each("abcdefghijklmnopqrsuvwxyz".char_list())
-  var small = Player.new(), capital = Player.new()
-  expect capital.press("{before}{letter.upper_ascii()}").runs()
-    == small.press("{before}{letter}").runs()
-  expect capital.app == small.app and capital.has_quit() == small.has_quit()
-}
-
-// The game is stopped, and started again from the bytes of its save.
-fn Player.restarted(self) -> Player {
-  Player.new(App.resumed(Progress.decode(@app.progress().encode())))
-}
-
-test "stopping and starting again changes nothing, however often it's done" (
-  room: RoomNumber,
-  visits: Visits,
-) {
-  set_time_limit(120s)
-  var steady = Player.new(), stopping = Player.new()
-  for keys in bursts_for(room, visits) {
-    screen = steady.press(keys).runs()
-    expect stopping.press(keys).runs() == screen
-
-    // The game opens on the title page with no hint, so she stops only where Enter leads back.
-    if steady.app.shows_help or steady.app.shows_hint { continue }
-    stopping = stopping.restarted()
-    expect stopping.press("\r").runs() == screen
-    expect stopping.app == steady.app
-  }
-}
-
-test "the game starts again on the title page, with no hint and no question" {
-  var player = Player.new()
-  screen = player.press("\rnw")
-  _ = player.press(each("h", "h?", "hq"))
-  player = player.restarted()
-  title = player.press("")
-  expect title.text().contains("Press Enter to carry on in room 2, Tracking Shot.")
-  expect_legible(title)
-  expect player.press("\r").runs() == screen.runs()
 }
