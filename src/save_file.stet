@@ -4,6 +4,7 @@ import io
 import sha256 { sha256 }
 import system { FsError }
 import ./progress { Progress, Unreadable }
+import ./save_memory { Memory }
 
 pub type Problem =
   | in_use
@@ -30,14 +31,7 @@ pub type SaveFile {
   path: Path,
   // It's none while the folder can't be written to, and then nothing is saved.
   lock: io.Lock?,
-  // What this game may have left in the file. There are two after a save fails, since that may
-  // have happened before or after the file was replaced.
-  versions: List<List<u8>>,
-  // What it may have left in files that then went away, and could come back, as on a drive that's
-  // plugged in again. They're hashed, since each save that fails meanwhile can add one.
-  away: List<[u8; 32]> = [],
-  // After a save fails, what's read from the file may not outlast a power cut.
-  is_in_doubt: Bool = false,
+  memory: Memory,
 }
 
 // This is long enough for a game that was just killed, or told to end, to let go of its lock.
@@ -60,19 +54,16 @@ pub fn open(path: Path) -> (SaveFile, Progress?) fails Problem {
   lock: io.Lock? = take_lock(path) catch :disk(_) { none }
 
   // It's read again, since another game may have saved before it let go of the lock.
-  found = read(path) else return (SaveFile { path, lock, versions: [] }, none)
+  found = read(path) else return (SaveFile { path, lock, memory: Memory.new(none) }, none)
   saved = Progress.decode(found) catch why { fail Problem.unreadable(why) }
-  (SaveFile { path, lock, versions: [found] }, saved)
+  (SaveFile { path, lock, memory: Memory.new(sha256(found)) }, saved)
 }
 
 // Whatever happens, the file then holds its old contents or the new, and never a part of either.
 pub fn SaveFile.save(edit self, saved: Progress) fails Problem {
   // **The save is safe.** It replaces only what this game has read or written.
   claim before io.save(_, _, _) {
-    last read returned found
-      and if found is some(version) {
-        (old @versions).has(version) or (old @away).has(sha256(version))
-      }
+    last read returned found and if found is some(version) { (old @memory).has(sha256(version)) }
   }
 
   // It succeeds only if the progress is then in the file.
@@ -85,34 +76,18 @@ pub fn SaveFile.save(edit self, saved: Progress) fails Problem {
   if @lock is none { @lock = take_lock(@path) }
 
   (found, contents) = (read(@path), saved.encode())
-  @recognize(found)
-  if found == contents and not @is_in_doubt { return }
+  (found_hash, new_hash) = (found.map(version => sha256(version)), sha256(contents))
+  if not @memory.may_replace(found_hash) { fail Problem.rewritten }
+
+  @memory.note_found(found_hash)
+  if found == contents and @memory.is_safe(new_hash) { return }
 
   io.save(@path, contents) catch e {
-    @versions.retain(version => found == version)
-    @versions.push(contents)
-    @is_in_doubt = true
+    @memory.note_failed_write(found_hash, new_hash)
     fail problem_of(e, @path)
   }
 
-  (@versions, @is_in_doubt) = ([contents], false)
-}
-
-// Fails unless the file is missing, or is as this game left it.
-fn SaveFile.recognize(edit self, found: List<u8>?) fails Problem {
-  version = found else return @switch_to([])
-  if @away.find(sha256(version)) is some(at) {
-    _ = @away.remove(at)
-    @switch_to([version])
-  } else if not @versions.has(version) {
-    fail Problem.rewritten
-  }
-}
-
-// The file that it was saving to has gone away, and the one in its place has these versions.
-fn SaveFile.switch_to(edit self, take versions: List<List<u8>>) {
-  for version in @versions { @away.push(sha256(version)) }
-  (@versions, @is_in_doubt) = (versions, true)
+  @memory.note_write(new_hash)
 }
 
 // Each save puts a new file in the old one's place, so the lock is on another file beside it.
