@@ -45,7 +45,8 @@ pub fn make_folder(folder: Path) fails Problem {
   }
 }
 
-// Also returns the progress that's in the file, or none if that's missing. It changes nothing.
+// Also returns the progress that's in the file, or none if that's missing. It makes the lock file
+// if there's none yet, and changes nothing else.
 pub fn open(path: Path) -> (SaveFile, Progress?) fails Problem {
   claim never uses files except [files.read, take_lock]
 
@@ -84,7 +85,7 @@ pub fn SaveFile.save(edit self, saved: Progress) fails Problem {
 
   io.save(@path, contents) catch e {
     @memory.note_failed_write(found_hash, new_hash)
-    fail problem_of(e, @path)
+    fail problem_of(e, @path, :writing)
   }
 
   @memory.note_write(new_hash)
@@ -93,7 +94,7 @@ pub fn SaveFile.save(edit self, saved: Progress) fails Problem {
 // Each save puts a new file in the old one's place, so the lock is on another file beside it.
 fn take_lock(path: Path) -> io.Lock fails Problem {
   io.lock("{file_details.resolve_link(path)}.lock", lock_wait) catch e {
-    fail if e.reason is :busy { Problem.in_use } else { problem_of(e, path) }
+    fail if e.reason is :busy { Problem.in_use } else { problem_of(e, path, :writing) }
   }
 }
 
@@ -106,20 +107,28 @@ fn read(path: Path) -> List<u8>? fails Problem {
     file.read_all()
   } catch e {
     match e {
-      io.Error { reason: :missing, .. } if not is_folder_missing(path) => return none
-      io.Error(error) => fail problem_of(error, path)
+      io.Error(error) => match problem_of(error, path, :reading) {
+        :disk(:missing) => return none
+        problem => fail problem
+      }
       Unreadable(why) => fail Problem.unreadable(why)
     }
   }
 }
 
-// A write through a link into a missing folder fails as denied.
-fn problem_of(error: io.Error, path: Path) -> Problem {
-  if error.reason is :missing or (error.reason is :denied and is_folder_missing(path)) {
-    :no_folder
-  } else {
-    :disk(error.reason)
+type Access = reading | writing
+
+// Why a call on the save or its lock failed. This alone decides that the folder is missing.
+fn problem_of(error: io.Error, path: Path, access: Access) -> Problem {
+  has_no_folder = match (access, error.reason) {
+    // A write would have made a file that's missing.
+    (:writing, :missing) => true
+    // These may be about the file, or about its folder, as when a link leads into a missing one.
+    (_, :missing | :denied) => is_folder_missing(path)
+    else => false
   }
+
+  if has_no_folder { :no_folder } else { :disk(error.reason) }
 }
 
 // Whether the folder that the file belongs in is known to be missing, wherever any links lead.
