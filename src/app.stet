@@ -1,4 +1,6 @@
 // The state of the interface, and what the player can do to it.
+part title_page
+
 import ./attempt { Attempt, is_as_good }
 import ./gallery { Exhibit, exhibits }
 import ./progress { Progress, SavedRoom, Unreadable }
@@ -10,24 +12,17 @@ pub table Award | mark: Str {
   in_par        | "★"
 }
 
-// What the title page says of a saved game.
-pub data Greeting { has_progress: Bool, changed_rooms: List<Size> }
-
 pub type App {
   // There's one for each room, so the player can leave a room and come back to it.
   pub readonly attempts: List<Attempt>,
   pub readonly room: Size = 0,
   pub readonly shows_hint: Bool = false,
-  // The help is also the title page.
-  pub readonly shows_help: Bool = true,
-  // It goes with the title page, so that the help is the same as if she had never stopped.
-  pub readonly greeting: Greeting? = none,
+  pub readonly showing: Showing = :title(Greeting {}),
   pub readonly asks_to_quit: Bool = false,
 } where room < attempts.size == exhibits.size
   claim every room in 0..@attempts.size {
     identical(@attempts[room].opening, exhibits[room].plan.opening_scene())
   }
-  claim @greeting is none or @shows_help
   claim every method { keeps_awards(old self, self) }
   // A room keeps its state while she's in another, and her best changes only as she escapes from
   // it.
@@ -81,7 +76,7 @@ pub fn App.progress(self) -> Progress {
   Progress { rooms, room: @room }
 }
 
-// A room that has changed since the progress was saved starts afresh.
+// The game as she left it, behind a title page that greets her.
 pub fn App.resumed(saved: Progress) -> App {
   // **Stopping and starting again changes nothing.**
   claim every was: App {
@@ -95,11 +90,28 @@ pub fn App.resumed(saved: Progress) -> App {
     result.has_untold_changes() != every room in 0..exhibits.size { saved.has(exhibits[room].plan) }
   }
 
+  proof plans_differ()
+  app = App { attempts: replayed_rooms(saved), room: room_to_carry_on_in(saved) }
+  App { ..app, showing: :title(app.greeting(saved)) }
+}
+
+// An attempt for each room of the gallery. One that has changed since the save starts afresh.
+fn replayed_rooms(saved: Progress) -> List<Attempt> {
+  claim if succeeds {
+    result.size == exhibits.size and every room in 0..exhibits.size {
+      identical(result[room].opening, exhibits[room].plan.opening_scene())
+    }
+  }
+
+  claim every was: App {
+    if was.is_saved_as(saved) { succeeds and identical(result, was.attempts) }
+  }
+
   // There would be nowhere to keep the progress of the extra rooms.
   if saved.rooms.size > exhibits.size { fail Unreadable.other_release }
 
   proof plans_differ()
-  var attempts = List<Attempt>(), changed_rooms = List<Size>()
+  var attempts = List<Attempt>()
   for room, exhibit in exhibits {
     invariant attempts.size == room and every done in 0..room {
       identical(attempts[done].opening, exhibits[done].plan.opening_scene())
@@ -109,18 +121,16 @@ pub fn App.resumed(saved: Progress) -> App {
       if was.is_saved_as(saved) { identical(attempts, was.attempts[..room]) }
     }
 
-    invariant changed_rooms.is_empty() == every done in 0..room { saved.has(exhibits[done].plan) }
-
-    kept = saved.attempt_at(exhibit.plan)
-    if kept is none { changed_rooms.push(room) }
-    attempts.push(kept else Attempt.new(exhibit.plan.opening_scene()))
+    attempts.push(saved.attempt_at(exhibit.plan) else Attempt.new(exhibit.plan.opening_scene()))
   }
 
+  attempts
+}
+
+// The room that she was in, wherever it now is. If it has changed, it's the one with its number.
+fn room_to_carry_on_in(saved: Progress) -> Size {
   was_in = saved.rooms[saved.room].plan
-  room = exhibits.find_where(exhibit => exhibit.plan == was_in) else saved.room
-  app = App { attempts, room }
-  has_progress = room != 0 or app.has_something_to_lose()
-  App { ..app, greeting: Greeting { has_progress, changed_rooms } }
+  exhibits.find_where(exhibit => exhibit.plan == was_in) else saved.room
 }
 
 // Otherwise a save couldn't tell the rooms apart.
@@ -128,12 +138,6 @@ proof fn plans_differ() {
   claim every one in 0..exhibits.size {
     every other in 0..one { exhibits[one].plan != exhibits[other].plan }
   }
-}
-
-// Whether a room starts afresh, and she isn't yet past the title page that says so. Until she is,
-// the save stays as it is, with that room's old progress and all the rest of hers.
-pub fn App.has_untold_changes(self) -> Bool {
-  @greeting is some(greeting) and not greeting.changed_rooms.is_empty()
 }
 
 pub fn App.exhibit(self) -> read Exhibit { exhibits[@room] }
@@ -207,11 +211,6 @@ pub fn App.restart(edit self) {
 }
 
 pub fn App.toggle_hint(edit self) { @shows_hint = not @shows_hint }
-
-pub fn App.toggle_help(edit self) {
-  @shows_help = not @shows_help
-  @greeting = none
-}
 
 pub fn App.ask_to_quit(edit self) { @asks_to_quit = true }
 

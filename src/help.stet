@@ -1,4 +1,4 @@
-// The title page, which is also the help.
+// Draws the title page, which is also the help. title_page.stet says when each is up.
 import extra/tui { Frame, Run }
 import ./app { App }
 import ./grid { Direction }
@@ -74,8 +74,8 @@ pub fn draw(app: App) -> Frame {
   }
 
   frame.put_row(keys_column, rail_note_row + rail_note.lines().size, rail_examples())
-  if app.greeting is some(greeting) and not greeting.changed_rooms.is_empty() {
-    page.put_centered(edit frame, changes_row, [Tone.bad.run(changes(greeting.changed_rooms))])
+  if app.has_untold_changes() {
+    page.put_centered(edit frame, changes_row, [Tone.bad.run(changes(app.untold_changes()))])
   }
 
   page.put_centered(edit frame, page.rows - 1, [Tone.good.run(invitation(app))])
@@ -83,7 +83,8 @@ pub fn draw(app: App) -> Frame {
 }
 
 fn invitation(app: App) -> Text {
-  if app.greeting?.has_progress != true { return "Press Enter to play." }
+  has_progress = app.showing is :title(greeting) and greeting.has_progress
+  if not has_progress { return "Press Enter to play." }
   "Press Enter to carry on in room {app.room + 1}, {app.exhibit().title}."
 }
 

@@ -41,8 +41,8 @@ test "the title page names each room that starts afresh" {
 
 test "the help that comes back later is the usual one" {
   var app = resumed_in(1, changed: [1])
-  app.toggle_help()
-  app.toggle_help()
+  app.accept_changes_and_play()
+  app.open_help()
   expect foot_of(app) == ["", "Press Enter to play."]
 }
 

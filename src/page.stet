@@ -86,7 +86,7 @@ pub fn put_quit_question(edit page: Frame) {
 
 // It has a row of its own on a room's page, and moves up to make way for the question.
 pub fn put_not_saved(edit page: Frame, app: App, problem: Problem) {
-  if app.shows_help and not app.asks_to_quit { return }
+  if app.showing is not :room and not app.asks_to_quit { return }
 
   row = if app.asks_to_quit { question_row - 1 } else { notice_row }
   put_centered(edit page, row, [Tone.bad.run("Not saved: {problem}.")])

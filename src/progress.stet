@@ -51,6 +51,11 @@ pub fn Progress.decode(saved: [u8]) -> Progress {
 pub spec fn Progress.has(self, plan: Plan) -> Bool { @rooms.any(room => room.plan == plan) }
 
 // Returns none if no room had this plan when the progress was saved.
+pub fn Progress.room_with(self, plan: Plan) -> read SavedRoom? {
+  @rooms.first_where(room => room.plan == plan)
+}
+
+// That room, played again as far as she had got.
 pub fn Progress.attempt_at(self, plan: Plan) -> Attempt? {
   claim if succeeds { (result is not none) == @has(plan) }
   claim if succeeds and result is some(attempt) { identical(attempt.opening, plan.opening_scene()) }
@@ -64,7 +69,7 @@ pub fn Progress.attempt_at(self, plan: Plan) -> Attempt? {
     }
   }
 
-  saved = try @rooms.first_where(room => room.plan == plan)
+  saved = try @room_with(plan)
   Attempt.replayed(plan.opening_scene(), saved.steps, saved.undone, saved.best)
     else fail Unreadable.other_release
 }

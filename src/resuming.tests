@@ -22,7 +22,7 @@ test "stopping and starting again changes nothing, however often it's done" (
     expect stopping.press(keys).runs() == screen
 
     // The game opens on the title page with no hint, so she stops only where Enter leads back.
-    if steady.app.shows_help or steady.app.shows_hint { continue }
+    if steady.app.showing is not :room or steady.app.shows_hint { continue }
     stopping = stopping.restarted()
     expect stopping.press("\r").runs() == screen
     expect stopping.app == steady.app

@@ -59,7 +59,7 @@ pub fn show(edit app: App) {
 
     if not is_about_quitting { handle_keys(edit app) }
     autosave.save_soon(app)
-    var shown = if app.shows_help { help.draw(app) } else { page.of_room(app) }
+    var shown = if app.showing is :room { page.of_room(app) } else { help.draw(app) }
     if app.asks_to_quit { page.put_quit_question(edit shown) }
     if Saves.problem() is some(problem) { page.put_not_saved(edit shown, app, problem) }
     ui.canvas((edit frame) => {
@@ -111,11 +111,10 @@ fn take_answer(edit app: App, event: Event) -> Bool {
 }
 
 fn handle_keys(edit app: App) {
-  if ui.is_pressed(:char('?')) { app.toggle_help() }
-  if not app.shows_help { return handle_room_keys(edit app) }
+  if app.showing is :room { return handle_room_keys(edit app) }
 
-  for key in [Key.enter, :escape, :char(' ')] {
-    if ui.is_pressed(key) { app.toggle_help() }
+  for key in [Key.enter, :escape, :char(' '), :char('?')] {
+    if ui.is_pressed(key) { app.accept_changes_and_play() }
   }
 }
 
@@ -131,6 +130,7 @@ fn handle_room_keys(edit app: App) {
   if is_pressed(:char('n')) { app.change_room(1) }
   if is_pressed(:char('p')) { app.change_room(-1) }
   if ui.is_pressed(:enter) { app.go_on() }
+  if ui.is_pressed(:char('?')) { app.open_help() }
 }
 
 // A capital does what its small letter does, apart from T, which has a use of its own.
