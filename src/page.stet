@@ -1,4 +1,4 @@
-// Lays out what's on the screen. A page has a fixed size, and is centered in a larger terminal.
+// Draws a room's page, and the notices that layout.stet lays over a page. A page has a fixed size.
 import extra/tui { Frame, Run, Style }
 import ./app { App }
 import ./board
@@ -18,8 +18,9 @@ const outcomes_row = 17
 const trolley_row = 18
 const redo_row = 18
 const message_row = 19
-const notice_row = 21
+pub const notice_row = 21
 const question_row = 21
+pub const above_question_row = question_row - 1
 const legend_row = 22
 const keys_row = 23
 const board_gap = 2
@@ -84,11 +85,7 @@ pub fn put_quit_question(edit page: Frame) {
   }
 }
 
-// It has a row of its own on a room's page, and moves up to make way for the question.
-pub fn put_not_saved(edit page: Frame, app: App, problem: Problem) {
-  if app.showing is not :room and not app.asks_to_quit { return }
-
-  row = if app.asks_to_quit { question_row - 1 } else { notice_row }
+pub fn put_not_saved(edit page: Frame, row: Size, problem: Problem) {
   put_centered(edit page, row, [Tone.bad.run("Not saved: {problem}.")])
 }
 

@@ -81,8 +81,7 @@ test "the legend explains the glyphs that the room uses" {
 test "every reason for not saving fits on its row" {
   problem =
     each(Problem.in_use, :no_folder, :rewritten, :unreadable(:damaged), :disk(each(FsError.all)))
-  var app = App.new(), page = blank(columns, rows)
-  app.accept_changes_and_play()
-  put_not_saved(edit page, app, problem)
+  var page = blank(columns, rows)
+  put_not_saved(edit page, notice_row, problem)
   expect page.text().trim() == "Not saved: {problem}."
 }

@@ -3,8 +3,7 @@ import extra/term_ui as ui
 import extra/tui { Event, Key }
 import ./app { App, keeps_awards }
 import ./autosave { Saves }
-import ./help
-import ./page
+import ./layout
 import ./scene { Action }
 
 const action_keys: List<(Key, Action)> = [
@@ -50,22 +49,11 @@ pub fn show(edit app: App) {
   is_about_quitting = handle_quitting(edit app)
   ui.with_size((columns, rows) => {
     // She doesn't move while the player can't see the preview.
-    if columns < page.columns or rows < page.rows {
-      if app.asks_to_quit { return ui.text(page.quit_question) }
-      return ui.text(
-        "Please enlarge the terminal to {page.columns} by {page.rows}, or press q to quit."
-      )
-    }
+    if not layout.fits(columns, rows) { return layout.show_too_small(app) }
 
     if not is_about_quitting { handle_keys(edit app) }
     autosave.save_soon(app)
-    var shown = if app.showing is :room { page.of_room(app) } else { help.draw(app) }
-    if app.asks_to_quit { page.put_quit_question(edit shown) }
-    if Saves.problem() is some(problem) { page.put_not_saved(edit shown, app, problem) }
-    ui.canvas((edit frame) => {
-      frame.put_frame(0, 0, page.blank(columns, rows))
-      frame.put_frame((columns - page.columns) / 2, (rows - page.rows) / 2, shown)
-    })
+    layout.show(app, Saves.problem(), columns, rows)
   })
 
   // This comes last, since each handler that's offered a key costs another run of the view.
