@@ -1,25 +1,10 @@
 // What the screen shows, and what each key does.
 import extra/term_ui as ui
-import extra/tui { Event, Key }
+import extra/tui { Event }
 import ./app { App, keeps_awards }
 import ./autosave { Saves }
+import ./keys
 import ./layout
-import ./scene { Action }
-
-const action_keys: List<(Key, Action)> = [
-  (:up, :walk(:up)),
-  (:left, :walk(:left)),
-  (:down, :walk(:down)),
-  (:right, :walk(:right)),
-  (:char('w'), :walk(:up)),
-  (:char('a'), :walk(:left)),
-  (:char('s'), :walk(:down)),
-  (:char('d'), :walk(:right)),
-  (:char(' '), :wait),
-  (:char('g'), :grip),
-  (:char('t'), :turn(:clockwise)),
-  (:char('T'), :turn(:counterclockwise)),
-]
 
 // This runs again after every key, so the state changes only inside a handler.
 pub fn show(edit app: App) {
@@ -51,7 +36,7 @@ pub fn show(edit app: App) {
     // She doesn't move while the player can't see the preview.
     if not layout.fits(columns, rows) { return layout.show_too_small(app) }
 
-    if not is_about_quitting { handle_keys(edit app) }
+    if not is_about_quitting { keys.handle(edit app) }
     autosave.save_soon(app)
     layout.show(app, Saves.problem(), columns, rows)
   })
@@ -67,7 +52,7 @@ fn handle_quitting(edit app: App) -> Bool {
     return true
   }
 
-  if not is_pressed(:char('q')) { return false }
+  if not keys.is_pressed_in_either_case('q') { return false }
 
   // The save is tried first, since one that worked a moment ago may not work now.
   is_safe = not app.has_something_to_lose() or app.has_untold_changes() or autosave.save_now(app)
@@ -96,41 +81,4 @@ fn take_answer(edit app: App, event: Event) -> Bool {
   }
 
   true
-}
-
-fn handle_keys(edit app: App) {
-  if app.showing is :room { return handle_room_keys(edit app) }
-
-  for key in [Key.enter, :escape, :char(' '), :char('?')] {
-    if ui.is_pressed(key) { app.accept_changes_and_play() }
-  }
-}
-
-fn handle_room_keys(edit app: App) {
-  for (key, action) in action_keys {
-    if is_pressed(key) { app.act(action) }
-  }
-
-  if is_pressed(:char('u')) or is_backspace_pressed() { app.undo() }
-  if is_pressed(:char('i')) { app.redo() }
-  if is_pressed(:char('r')) { app.restart() }
-  if is_pressed(:char('h')) { app.toggle_hint() }
-  if is_pressed(:char('n')) { app.change_room(1) }
-  if is_pressed(:char('p')) { app.change_room(-1) }
-  if ui.is_pressed(:enter) { app.go_on() }
-  if ui.is_pressed(:char('?')) { app.open_help() }
-}
-
-// A capital does what its small letter does, apart from T, which has a use of its own.
-fn is_pressed(key: Key) -> Bool {
-  if ui.is_pressed(key) { return true }
-  key is :char(letter)
-    and letter is 'a'..='z'
-    and letter != 't'
-    and ui.is_pressed(:char(letter.upper_ascii()))
-}
-
-// Some terminals send Backspace as Ctrl-H.
-fn is_backspace_pressed() -> Bool {
-  ui.is_pressed(:backspace) or ui.is_pressed(:char('h'), mods: :ctrl)
 }
