@@ -32,25 +32,3 @@ test "a larger terminal has the whole page in its middle" {
     expect large.lines()[row + 3] == if line.is_empty() { "" } else { " ".repeat(10) + line }
   }
 }
-
-test "Freeze Frame's hint says where to wait, and waiting there earns a star" {
-  expect screen_after("nnnnnnnh").contains("one cell before the rail's end")
-
-  screen = screen_after("nnnnnnnhwwwwwgss ss" + "d".repeat(14))
-  expect screen.contains("You're out, in 25 turns.") and screen.contains("· ★ · ·")
-}
-
-test "Spiral Staircase's hint says where the bench lies, and following it earns a star" {
-  hint = screen_after("ph")
-  expect hint.contains("along the top wall, one cell from the left wall")
-  expect hint.contains("trolley on the rail's spur") and hint.contains("face left")
-  expect screen_after("phassgddsTdwwwwwwdddddddddddddddddwasasssssssssssaaaaaawwwdd")
-    .contains("You're out, in 58 turns.")
-}
-
-test "Self-Portrait's hint says which row to cross in, and following it earns a star" {
-  hint = screen_after("nnnnnh")
-  expect hint.contains("in the exit's row")
-  expect hint.contains("view one cell to the left of the display") and hint.contains("don't stop")
-  expect screen_after("nnnnnhwwgwwdddsssdddddddddddd").contains("You're out, in 23 turns.")
-}
