@@ -2,76 +2,18 @@
 import file_details
 import io
 import unix
-import extra/tui { Frame }
 import server/scenarios {
-  CommandResult, DiskFault, HostProcess, becomes_true, main_host, power_loss, read_file_bytes,
-  remove_file, run_command, set_disk_fault, start_command, wait, write_file,
+  DiskFault, HostProcess, becomes_true, main_host, power_loss, read_file_bytes, remove_file,
+  run_command, set_disk_fault, start_command, wait, write_file,
 }
 import ./helpers { escapes }
-import ./main
+import ./machine {
+  Stop, at_home, end_with, everything_on_disk, expect_refusal, launch, press,
+  quit_holding_the_trolley, screen_of, shows, start_on, stop, usual_file,
+}
 import ./progress { Progress }
 
 with scenarios
-
-const usual_file = "/home/ann/.local/state/floorscreen/progress"
-
-fn at_home(scene: fn()) {
-  scenarios.run(main.main, autostart: false, settings: ["HOME=/home/ann"], scene)
-}
-
-fn screen_of(game: HostProcess) -> Frame {
-  var pane = tui.Pane.new(80, 24, 0)
-  _ = pane.push(game.terminal_output().bytes)
-  pane.frame(0)
-}
-
-fn shows(game: HostProcess, text: Str) -> Bool { screen_of(game).text().contains(text) }
-
-// Types the keys, and expects the text almost at once.
-fn press(game: HostProcess, keys: Str, expected: Str) {
-  game.type_text(keys)
-  wait(10ms)
-  expect shows(game, expected)
-}
-
-fn launch(arguments: Str = "") -> HostProcess {
-  game = start_command(arguments, has_terminal: true)
-  expect becomes_true(1s, () => shows(game, "Press Enter"))
-  game
-}
-
-// Runs the game and presses Enter, which has to lead to this text.
-fn start_on(expected: Str, arguments: Str = "") -> HostProcess {
-  game = launch(arguments)
-  press(game, "\r", expected)
-  game
-}
-
-fn end_with(game: HostProcess, keys: Str, status: Int = 0) {
-  game.type_text(keys)
-  expect game.wait_for_exit(50ms) == status
-}
-
-fn expect_refusal(arguments: Str, file: Str, reason: Str) {
-  refused = run_command(arguments, has_terminal: true)
-  [line] = refused.stderr.lines() else panic("it printed {refused.stderr}")
-  expect refused.exit_code == 1
-  expect line.contains(file) and line.contains(reason) and line.contains("--no-save")
-}
-
-fn everything_on_disk() -> (Map<Text, List<u8>>, Map<Text, Bool>) {
-  main_host().edit_disk(disk => (copy disk.files, copy disk.folders))
-}
-
-// She escapes from the first room, and quits in the second. Returns the screen that she left.
-fn quit_holding_the_trolley() -> Frame {
-  game = start_on("Turn 0,")
-  press(game, "{escapes[0]}\raaaaagwdd", "Turn 9,")
-  screen = screen_of(game)
-  expect shows(game, "g let go")
-  end_with(game, "q")
-  screen
-}
 
 test "q quits at once, and the next run carries on from the same screen" {
   at_home(() => {
@@ -253,9 +195,8 @@ test "a changed room's progress stays in the save until she's past the title pag
     end_with(launch(), "q")
     expect read_file_bytes(usual_file) == saved
 
-    signaled = launch()
-    signaled.signal(:term)
-    expect signaled.wait_for_exit(50ms) == 143 and read_file_bytes(usual_file) == saved
+    stop(launch(), :terminate)
+    expect read_file_bytes(usual_file) == saved
 
     told = launch()
     expect shows(told, afresh)
@@ -296,29 +237,10 @@ test "the title page names the changed rooms once, and no move is taken or saved
   })
 }
 
-type Stop = quit | interrupt | suspend | close_input | signal(unix.SignalKind)
-
-// The game has to end at once, with no question.
-fn stop(game: HostProcess, how: Stop) {
-  match how {
-    :quit => game.type_text("q")
-    :interrupt => game.type_text("\x03")
-    :close_input => game.close_input()
-    :signal(kind) => game.signal(kind)
-    :suspend => {
-      game.type_text("\x1a")
-      wait(1s)
-      game.signal(:kill)
-    }
-  }
-
-  expect game.wait_for_exit(50ms) is not none and not game.stderr().contains("not saved")
-}
-
 test "however the game stops, a changed room's progress is dropped only if she was told first" {
   rows = each(23, 24)
   (keys, leaves_title) = each(("wuirnphgy", false), ("\r", true), ("??", true))
-  how = each(Stop.quit, :interrupt, :suspend, :close_input, :signal(:term), :signal(:hup))
+  how = each(Stop.all)
   at_home(() => {
     saved = save_from_another_release()
     game = start_command("", has_terminal: true)
@@ -328,6 +250,7 @@ test "however the game stops, a changed room's progress is dropped only if she w
     game.type_text(keys)
     wait(1s)
     stop(game, how)
+    expect not game.stderr().contains("not saved")
     expect (read_file_bytes(usual_file) == saved) != was_told
 
     next = launch()
@@ -372,8 +295,7 @@ test "Ctrl-C, a hang-up and a kill all keep her turn" {
 
     second = start_on("Turn 1,")
     press(second, "w", "Turn 2,")
-    second.signal(:hup)
-    expect second.wait_for_exit(50ms) == 129
+    stop(second, :hang_up)
 
     third = start_on("Turn 2,")
     press(third, "w", "Turn 3,")
@@ -384,7 +306,7 @@ test "Ctrl-C, a hang-up and a kill all keep her turn" {
 }
 
 test "each signal saves a move that was waiting to be saved, even if the signal comes twice" {
-  (signal, status) = each((unix.SignalKind.term, 143), (unix.SignalKind.hup, 129))
+  (signal, how) = each((unix.SignalKind.term, Stop.terminate), (unix.SignalKind.hup, Stop.hang_up))
   at_home(() => {
     game = start_on("Turn 0,")
     press(game, "w", "Turn 1,")
@@ -393,7 +315,7 @@ test "each signal saves a move that was waiting to be saved, even if the signal 
     game.signal(signal)
     wait(50ms)
     game.signal(signal)
-    expect game.wait_for_exit(1s) == status
+    expect game.wait_for_exit(1s) == how.status
     set_disk_fault(:ok)
     _ = start_on("Turn 2,")
   })
@@ -416,8 +338,8 @@ test "a second game is refused the same save, but can have another, or none" {
     expect run_command("--save a --no-save").exit_code == 2
     expect everything_on_disk() == before
 
-    end_with(first, "\x03", 130)
-    end_with(other, "\x03", 130)
+    stop(first, :interrupt)
+    stop(other, :interrupt)
     _ = (start_on("Turn 2,"), start_on("Turn 1,", "--save other"))
   })
 }
@@ -542,17 +464,11 @@ test "the notice goes once a save succeeds, and q then quits at once" {
 
 test "Ctrl-C and signals end a game that isn't saved, and try once more" {
   is_mended = each(false, true)
-  status = each(129, 130, 143)
+  how = each(Stop.hang_up, :interrupt, :terminate)
   at_home(() => {
     game = unsaved_on_turn_two()
     if is_mended { set_disk_fault(:ok) }
-    match status {
-      129 => game.signal(:hup)
-      130 => game.type_text("\x03")
-      else => game.signal(:term)
-    }
-
-    expect game.wait_for_exit(50ms) == status
+    stop(game, how)
     _ = start_on(if is_mended { "Turn 2," } else { "Turn 1," })
   })
 }
