@@ -1,3 +1,4 @@
+import ./other_release
 import ./player { screen_after }
 
 // A game that was saved in this room, by a release in which the `changed` rooms had other cameras.
@@ -5,7 +6,7 @@ fn resumed_in(room: Int, changed: [Size] = []) -> App {
   var app = App.new()
   app.change_room(room)
   var saved = app.progress()
-  for at in changed { saved.rooms[at].plan.shift.1 += 1 }
+  for at in changed { other_release.forge(edit saved, at, :lower_view) }
   App.resumed(saved)
 }
 

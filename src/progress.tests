@@ -1,6 +1,7 @@
 import ./app { App }
 import ./gallery { exhibits }
 import ./helpers { action_of, escapes }
+import ./other_release { Difference }
 
 // She has escaped from the first room, and holds the trolley in the second.
 fn sample() -> Progress {
@@ -43,13 +44,7 @@ test "no two rooms have the same plan, or a save couldn't tell them apart" {
 test "a room whose layout or camera has changed starts afresh, and only that one" {
   var progress = sample()
   room = each(0, 1)
-  plan = copy progress.rooms[room].plan
-  progress.rooms[room].plan = each(
-    Plan { ..plan, drawing: plan.drawing.replace("#aaaaa", "##aaaa").replace(".aaaa", "..aaa") },
-    Plan { ..plan, shift: (plan.shift.0, 1) },
-    Plan { ..plan, has_swivel: true },
-    Plan { ..plan, lens: :wide },
-  )
+  other_release.forge(edit progress, room, each(Difference.all))
 
   var expected = sample()
   expected.rooms[room] = App.new().progress().rooms[room]
