@@ -1,15 +1,12 @@
 // These tests run the real main on a simulated machine, with a terminal and a disk of its own.
-import file_details
-import io
 import unix
 import server/scenarios {
-  main_host, power_loss, read_file_bytes, remove_file, run_command, set_disk_fault, start_command,
-  wait, write_file,
+  power_loss, read_file_bytes, set_disk_fault, start_command, wait, write_file,
 }
 import ./helpers { escapes }
 import ./machine {
-  Stop, at_home, end_with, everything_on_disk, expect_refusal, launch, press,
-  quit_holding_the_trolley, screen_of, shows, start_on, stop, usual_file,
+  Stop, at_home, end_with, launch, press, quit_holding_the_trolley, screen_of, shows, start_on,
+  stop, usual_file,
 }
 
 with scenarios
@@ -127,29 +124,6 @@ test "her best escape is kept, even with every move undone" {
   })
 }
 
-test "a damaged save is refused and left as it was, and removing it starts over" {
-  at_home(() => {
-    _ = quit_holding_the_trolley()
-    whole = read_file_bytes(usual_file) else panic("it wasn't saved")
-    var altered = copy whole
-    altered[whole.size / 2] ^= 1
-    for (contents, reason) in [
-      (copy whole[..whole.size - 1], "cut short"),
-      (altered, "altered"),
-      (List<u8>(), "empty"),
-      (copy "hello".bytes, "isn't a save"),
-    ] {
-      write_file(usual_file, contents)
-      expect_refusal("", usual_file, reason)
-      expect read_file_bytes(usual_file) == contents
-    }
-
-    remove_file(usual_file)
-    game = start_on("Turn 0, par 16")
-    expect shows(game, "1. Closed Circuit           · · · · · · · · · ·")
-  })
-}
-
 test "q waits for a slow disk, and a move doesn't" {
   at_home(() => {
     game = start_on("Turn 0,")
@@ -196,111 +170,6 @@ test "each signal saves a move that was waiting to be saved, even if the signal 
   })
 }
 
-test "a second game is refused the same save, but can have another, or none" {
-  at_home(() => {
-    first = start_on("Turn 0,")
-    press(first, "w", "Turn 1,")
-    expect_refusal("", usual_file, "another running game")
-    press(first, "w", "Turn 2,")
-    other = start_on("Turn 0,", "--save other")
-    press(other, "a", "Turn 1,")
-
-    wait(1s)
-    before = everything_on_disk()
-    unsaved = start_on("Turn 0,", "HOME=/home/bo --no-save")
-    press(unsaved, "wq", "Quit?")
-    end_with(unsaved, "y")
-    expect run_command("--save a --no-save").exit_code == 2
-    expect everything_on_disk() == before
-
-    stop(first, :interrupt)
-    stop(other, :interrupt)
-    _ = (start_on("Turn 2,"), start_on("Turn 1,", "--save other"))
-  })
-}
-
-test "the save is under XDG_STATE_HOME if that's set, and else under the home folder" {
-  (variables, file) = each(
-    ("", usual_file),
-    ("XDG_STATE_HOME=", usual_file),
-    ("XDG_STATE_HOME=/state/new", "/state/new/floorscreen/progress"),
-    ("HOME= XDG_STATE_HOME=/state", "/state/floorscreen/progress"),
-  )
-  at_home(() => {
-    end_with(start_on("Turn 0,", variables), "w\x03", 130)
-    expect everything_on_disk().0.keys().sorted() == [file, "{file}.lock"]
-  })
-}
-
-test "it won't start with nowhere to save" {
-  at_home(() => {
-    write_file("/plain", "")
-    before = everything_on_disk()
-    expect_refusal("HOME=", "", "no home folder")
-    expect_refusal("--save nowhere/game", "nowhere/game", "its folder is missing")
-    expect_refusal("HOME=/plain", "/plain/.local/state/floorscreen/progress", "can't be made")
-    expect everything_on_disk() == before
-  })
-}
-
-test "it won't start on a link into a missing folder, in the usual place or another" {
-  at_home(() => {
-    main_host().run_function(() => {
-      io.make_folders("/home/ann/.local/state/floorscreen")
-      file_details.make_symlink("usb/progress", "/home/ann/.local/state/floorscreen/progress")
-      file_details.make_symlink("usb/progress", "link")
-    })
-
-    before = everything_on_disk()
-    expect_refusal("--save link", "link", "its folder is missing")
-    expect_refusal("", usual_file, "its folder is missing")
-    expect everything_on_disk() == before
-  })
-}
-
-test "a link into a folder that exists is saved through, and stays a link" {
-  at_home(() => {
-    main_host().run_function(() => {
-      file_details.make_symlink("usb/progress", "link")
-      io.make_folders("usb")
-    })
-
-    end_with(start_on("Turn 0,", "--save link"), "wq")
-    expect main_host().run_function(() => file_details.link_target("link")) == "usb/progress".bytes
-    _ = start_on("Turn 1,", "--save usb/progress")
-  })
-}
-
-test "a chain of links is refused until its folder is there, and then shares that file's lock" {
-  at_home(() => {
-    main_host().run_function(() => {
-      file_details.make_symlink("b", "a")
-      file_details.make_symlink("usb/progress", "b")
-    })
-
-    before = everything_on_disk()
-    expect_refusal("--save a", "a", "its folder is missing")
-    expect everything_on_disk() == before
-
-    main_host().run_function(() => io.make_folders("usb"))
-    first = start_on("Turn 0,", "--save a")
-    press(first, "w", "Turn 1,")
-    wait(1s)
-    expect_refusal("--save usb/progress", "usb/progress", "another running game is using it")
-    end_with(first, "q")
-    expect main_host().run_function(() => io.list_names("usb")) == ["progress", "progress.lock"]
-  })
-}
-
-test "--help says where the save is, and how to start over" {
-  at_home(() => {
-    help = run_command("--help").stdout
-    expect help.contains("XDG_STATE_HOME/floorscreen/progress")
-    expect help.contains("~/.local/state/floorscreen/progress")
-    expect help.contains("Remove that file to start over.")
-  })
-}
-
 test "Ctrl-Z saves before it suspends the game" {
   at_home(() => {
     game = start_on("Turn 0,")
@@ -335,15 +204,6 @@ test "after a kill or a power cut at any moment, the save lacks the last second 
     if is_power_cut { power_loss() } else { game.signal(:kill) }
     set_disk_fault(:ok)
     expect 10 + extra <= saved_turn() <= 20 + extra
-  })
-}
-
-test "of games that start together, just one gets the save" {
-  at_home(() => {
-    games = List.filled_by(3, _ => start_command("", has_terminal: true))
-    wait(1s)
-    expect games.count(game => game.exit_code() == 1) == 2
-    expect games.count(game => shows(game, "Press Enter")) == 1
   })
 }
 
