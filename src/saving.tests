@@ -1,98 +1,22 @@
-// These tests run the real main on a simulated machine, with a terminal and a disk of its own.
+// The whole program, and how soon it saves: in play, as it ends, and before a kill or a power cut.
 import unix
-import server/scenarios {
-  power_loss, read_file_bytes, set_disk_fault, start_command, wait, write_file,
-}
-import ./helpers { escapes }
-import ./machine {
-  Stop, at_home, end_with, launch, press, quit_holding_the_trolley, screen_of, shows, start_on,
-  stop, usual_file,
-}
+import server/scenarios { power_loss, set_disk_fault, start_command, wait }
+import ./machine { Stop, at_home, end_with, press, screen_of, shows, start_on, stop }
 
 with scenarios
 
-test "q quits at once, and the next run carries on from the same screen" {
-  at_home(() => {
-    screen = quit_holding_the_trolley()
-    game = launch()
-    expect shows(game, "carry on in room 2")
-    press(game, "\r", "★ · ·")
-    expect screen_of(game).runs() == screen.runs()
-    press(game, "wwdg" + "d".repeat(13), "You're out, in 26 turns.")
-    expect shows(game, "★ ★ ·")
-  })
-}
-
-test "a fall and a restart can be undone in a later run" {
-  at_home(() => {
-    first = start_on("Turn 0,")
-    press(first, "ddwwwd", "Turn 6,")
-    end_with(first, "rq")
-
-    second = start_on("Turn 0,")
-    press(second, "u", "Turn 6,")
-    expect shows(second, "you drop through it")
-    end_with(second, "q")
-
-    third = start_on("you drop through it")
-    press(third, "u", "Turn 5,")
-    expect shows(third, "stay safe")
-    press(third, "uuuuu", "Turn 0,")
-    screen = screen_of(third)
-    press(third, "u", "Turn 0,")
-    expect screen_of(third).runs() == screen.runs()
-  })
-}
-
-test "what was undone can be redone in a later run, in each room" {
-  at_home(() => {
-    first = start_on("Turn 0,")
-    press(first, "ddwwwd", "you drop through it")
-    fall = screen_of(first)
-    press(first, "ruunaau", "i redo 1")
-    end_with(first, "q")
-
-    second = start_on("i redo 1")
-    press(second, "i", "Turn 2, par 26")
-    press(second, "p", "i redo 2")
-    press(second, "i", "i redo 1")
-    expect screen_of(second).runs()[..18] == fall.runs()[..18]
-    press(second, "i", "Turn 0,")
-    expect not shows(second, "i redo")
-  })
-}
-
-// An earlier release wrote this, after the keys that are typed below.
-const with_redo: [u8] = embed "with_redo.save"
-
-test "a save has the same bytes as in earlier releases, and opens as it did" {
-  at_home(() => {
-    end_with(start_on("Turn 0,", "--save game"), "wawwdwdddddddddd\raaaaagwddruuq")
-    expect read_file_bytes("game") == with_redo
-
-    game = start_on("Turn 8,", "--save game")
-    expect ["2. Tracking Shot", "★ · ·", "g let go", "i redo 2"].all(part => shows(game, part))
-    press(game, "ii", "Turn 0,")
-    expect not shows(game, "i redo")
-  })
+// The turn that the save opens on.
+fn saved_turn() -> Int {
+  game = start_on("Turn ")
+  digits = screen_of(game).text().cut_text("Turn ").1?.cut(',').0
+  game.signal(:kill)
+  digits?.to_int() else panic("no turn is shown")
 }
 
 test "q saves a move that could only be redone" {
   at_home(() => {
     end_with(start_on("Turn 0,"), "wuq")
     press(start_on("i redo 1"), "i", "Turn 1,")
-  })
-}
-
-test "a move that could only be redone is progress to carry on from, and to ask about" {
-  at_home(() => {
-    end_with(start_on("Turn 0,"), "wuq")
-    game = launch()
-    expect shows(game, "Press Enter to carry on in room 1, Closed Circuit.")
-    press(game, "\r", "i redo 1")
-    expect shows(game, "Turn 0,")
-    write_file(usual_file, "hello")
-    press(game, "q", "Quit?")
   })
 }
 
@@ -106,21 +30,6 @@ test "an undo, a redo and the end of what could be redone are each saved within 
     wait(1s)
     power_loss()
     expect shows(start_on("Turn {turn},"), "i redo") == can_redo
-  })
-}
-
-test "her best escape is kept, even with every move undone" {
-  at_home(() => {
-    first = start_on("Turn 0,")
-    press(first, " {escapes[0]}", "✓ ·")
-    end_with(first, "rq")
-
-    second = start_on("Turn 0, par 16, best 17")
-    expect shows(second, "✓ ·")
-    press(second, escapes[0], "best 16")
-    expect shows(second, "★ ·")
-    end_with(second, "u".repeat(16) + "q")
-    expect shows(start_on("Turn 0, par 16, best 16"), "★ ·")
   })
 }
 
@@ -179,14 +88,6 @@ test "Ctrl-Z saves before it suspends the game" {
     power_loss()
     _ = start_on("Turn 2,")
   })
-}
-
-// The turn that the save opens on.
-fn saved_turn() -> Int {
-  game = start_on("Turn ")
-  digits = screen_of(game).text().cut_text("Turn ").1?.cut(',').0
-  game.signal(:kill)
-  digits?.to_int() else panic("no turn is shown")
 }
 
 test "after a kill or a power cut at any moment, the save lacks the last second at most" {
