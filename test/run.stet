@@ -79,30 +79,27 @@ fn stop_in_each_way(command: exec.Command) {
   start(command, "Turn 3,").end_with("q", 0)
 }
 
-// The last room is the largest.
-fn save_ten_thousand_turns(command: exec.Command) {
+// Quits, and starts again on the same save, which has to show `text` within two seconds.
+fn Game.quit_and_reopen(edit self, command: exec.Command, text: Str) {
+  @end_with("q", 0)
+  began = Clock.monotonic()
+  self = start(command, text)
+  if Clock.monotonic() - began > 2s { panic("it took over two seconds to open") }
+}
+
+// It plays in the last room, which is the largest.
+fn undo_and_redo_in_a_long_save(command: exec.Command) {
   var game = start(command, "Turn 0,")
   game.press("p", "Spiral Staircase")
   for hundreds in 1..=100 { game.press(" ".repeat(100), "Turn {hundreds * 100},") }
-  game.end_with("q", 0)
+  game.quit_and_reopen(command, "Turn 10000,")
 
-  began = Clock.monotonic()
-  game = start(command, "Turn 10000,")
-  if Clock.monotonic() - began > 2s { panic("it took over two seconds to open") }
   game.press("u", "Turn 9999,")
-  game.end_with("q", 0)
-}
-
-// It carries on from that save.
-fn redo_in_a_later_run(command: exec.Command) {
-  var game = start(command, "Turn 9999,")
+  game.quit_and_reopen(command, "Turn 9999,")
   game.press("i", "Turn 10000,")
-  for hundreds in reverse 90..100 { game.press("u".repeat(100), "Turn {hundreds * 100},") }
-  game.end_with("q", 0)
 
-  began = Clock.monotonic()
-  game = start(command, "i redo 1000")
-  if Clock.monotonic() - began > 2s { panic("it took over two seconds to open") }
+  for hundreds in reverse 90..100 { game.press("u".repeat(100), "Turn {hundreds * 100},") }
+  game.quit_and_reopen(command, "i redo 1000")
   for hundreds in 91..=100 { game.press("i".repeat(100), "Turn {hundreds * 100},") }
   game.end_with("q", 0)
 }
@@ -111,6 +108,5 @@ fn main() {
   program = settings.text("PROGRAM") else panic("PROGRAM isn't set")
   play_unsaved("{program} --no-save")
   stop_in_each_way("{program} --save short")
-  save_ten_thousand_turns("{program} --save long")
-  redo_in_a_later_run("{program} --save long")
+  undo_and_redo_in_a_long_save("{program} --save long")
 }
