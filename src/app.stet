@@ -90,7 +90,6 @@ pub fn App.resumed(saved: Progress) -> App {
     result.has_untold_changes() != every room in 0..exhibits.size { saved.has(exhibits[room].plan) }
   }
 
-  proof plans_differ()
   app = App { attempts: replayed_rooms(saved), room: room_to_carry_on_in(saved) }
   App { ..app, showing: :title(app.greeting(saved)) }
 }

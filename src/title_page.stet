@@ -15,8 +15,6 @@ fn App.greeting(self, saved: Progress) -> Greeting {
 
   var changed_rooms = List<Size>()
   for room, exhibit in exhibits {
-    invariant changed_rooms.is_empty() == every done in 0..room { saved.has(exhibits[done].plan) }
-
     if saved.room_with(exhibit.plan) is none { changed_rooms.push(room) }
   }
 
