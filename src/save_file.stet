@@ -4,7 +4,7 @@ import io
 import sha256 { sha256 }
 import system { FsError }
 import ./progress { Progress, Unreadable }
-import ./save_memory { Memory }
+import ./save_memory { Hash, Memory }
 
 pub type Problem =
   | in_use
@@ -65,6 +65,11 @@ pub fn SaveFile.save(edit self, saved: Progress) fails Problem {
   // **The save is safe.** It replaces only what this game has read or written.
   claim before io.save(_, _, _) {
     last read returned found and if found is some(version) { (old @memory).has(sha256(version)) }
+  }
+
+  // It comes to remember nothing but what it has tried to write.
+  claim every hash: Hash {
+    if @memory.has(hash) { (old @memory).has(hash) or hash == sha256(saved.encode()) }
   }
 
   // It succeeds only if the progress is then in the file.
