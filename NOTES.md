@@ -24,7 +24,7 @@
 - Walking, waiting, taking hold, letting go and turning the view each take a turn. A move that's blocked takes none, and `r` on turn 0 does nothing.
 - She and the picture move together, so she can step onto a cell just as it lights up.
 - She pushes one bench at a time, by one cell, and can't pull. A bench never goes onto the display, lit or not, or into the exit.
-- The trolley and its rail are overhead, so they block nothing and aren't filmed. Walking off the rail lets go of the trolley. Some cameras have no rail, and some don't swivel.
+- The trolley and its rail are overhead, so they block nothing and aren't filmed. Dragging the trolley moves the whole view just as far, and walking off the rail lets go of it. Some cameras have no rail, and some don't swivel.
 - The view turns about a cell. If the display has no middle cell, it's the one that's copied to just above or left of the middle.
 - A fall isn't prevented. A fall or an escape stops the room until she undoes it or restarts.
 - Redo brings back a move, a fall, an escape or a restart. It adds no turn, changes no mark or best, and can be undone again.
